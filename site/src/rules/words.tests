@@ -1,0 +1,47 @@
+fn listed(vocabulary: Vocabulary) -> List<Text> {
+  vocabulary.text().words().list().map(word => "{word}")
+}
+
+test "letters are a word, the beginning of one, or nonsense" {
+  expect Vocabulary.full.look_up("harvest") == :word
+  expect Vocabulary.full.look_up("harve") == :beginning
+  expect Vocabulary.full.look_up("harvx") == :nonsense
+  expect Vocabulary.full.look_up("") == :beginning
+  expect Vocabulary.full.look_up("zzzz") == :nonsense
+}
+
+test "the everyday vocabulary leaves out rare words" {
+  expect is_word("ague") and Vocabulary.everyday.look_up("ague") == :nonsense
+}
+
+test "names, abbreviations and two-letter words aren't built in" {
+  expect not is_word(each("london", "mph", "xiv", "at"))
+}
+
+test "each list is in order, and has only words of the right length" {
+  vocabulary = each(Vocabulary.everyday, Vocabulary.full)
+  all = listed(vocabulary)
+  expect all.is_sorted() and vocabulary.text().ends_with("\n")
+  expect vocabulary.text().size == all.sum(word => word.size + 1)
+  expect all.all(word => shortest <= word.size <= longest)
+  expect all.all(word => word.bytes.all(letter => letter is 'a'..='z'))
+}
+
+test "every listed word is found" {
+  expect listed(:full).all(word => is_word(word))
+  expect listed(:everyday).all(word => is_word(word) and Vocabulary.everyday.look_up(word) == :word)
+}
+
+test "of all the runs of three letters, only the listed ones are words" {
+  alphabet = "abcdefghijklmnopqrstuvwxyz"
+  var found = List<Text>()
+  for a in alphabet.chars {
+    for b in alphabet.chars {
+      for c in alphabet.chars {
+        if is_word("{a}{b}{c}") { found.push("{a}{b}{c}") }
+      }
+    }
+  }
+
+  expect found == listed(:full).filter(word => word.size == 3)
+}
