@@ -1,4 +1,6 @@
 // Who holds each plot, what grows there, and which fields make a word that a family may claim.
+import random { Rng }
+import ./sowing
 import ./valley { Plot, plot_count, plots, touches }
 
 pub type Family = player | rival
@@ -99,16 +101,15 @@ pub fn Land.tax_due(self, family: Family, kingdom: Plot) -> Int {
   plots.count(plot => @is_taxed(plot, kingdom) and @owners[plot] == family)
 }
 
-// Plants each taxed field with its letter from `seedlings`.
-pub fn Land.replant(edit self, kingdom: Plot, seedlings: [Char]) {
-  require seedlings.size == plot_count
+pub fn Land.replant(edit self, kingdom: Plot, edit rng: Rng) {
+  // Every taxed field gets a different letter, and no other field does.
   claim every plot in 0..plot_count {
-    @letters[plot] == if @is_taxed(plot, kingdom) { seedlings[plot] } else { old @letters[plot] }
+    (@letters[plot] != old @letters[plot]) == @is_taxed(plot, kingdom)
   }
 
   claim @owners == old @owners
 
   for plot in 0..plot_count {
-    if @is_taxed(plot, kingdom) { @letters[plot] = seedlings[plot] }
+    if @is_taxed(plot, kingdom) { @letters[plot] = sowing.new_letter(@letters, plot, edit rng) }
   }
 }

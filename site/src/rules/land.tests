@@ -35,7 +35,7 @@ test "only fields that are both shaded and held are taxed and replanted" {
   land.grant([28, 29, 30], :player)
   land.grant([31, 32], :rival)
   expect land.tax_due(:player, 30) == 2 and land.tax_due(:rival, 30) == 1
-  land.replant(30, land_of('b').letters)
-  expect plots.filter(plot => land.letters[plot] == 'b') == [29, 30, 31]
-  expect land.spell([28, 29, 30]) == "abb"
+  var rng = random.new(1)
+  land.replant(30, edit rng)
+  expect plots.filter(plot => land.letters[plot] != 'a') == [29, 30, 31]
 }

@@ -1,0 +1,55 @@
+// Plans where the kingdom will be on each turn.
+import random { Rng }
+import ./land { is_field }
+import ./valley { Direction, Plot }
+
+// This is even, so that both families get as many turns.
+pub const turn_count = 24
+
+// The kingdom arrives from the north, as far from one farmhouse as from the other.
+const arrival: Plot = 14
+
+// How far the columns of a route may add up to one side, and how many plots it has to pass over.
+const greatest_lean = 4
+const fewest_plots = 19
+
+// A route that sees much of the valley, and favors neither side of it.
+pub fn plan(edit rng: Rng) -> List<Plot> {
+  claim result.size == turn_count
+
+  loop {
+    route = wander(edit rng)
+    if route.size == turn_count and is_fair(route) { return route }
+  }
+}
+
+fn is_fair(route: [Plot]) -> Bool {
+  lean = route.sum(plot => valley.spot(plot).column)
+  lean.abs() <= greatest_lean and Set.of(route).size >= fewest_plots
+}
+
+// The kingdom is too heavy to turn sharply, so this ends early if it drifts into a corner.
+fn wander(edit rng: Rng) -> List<Plot> {
+  var route: List<Plot> = [arrival]
+  var heading = if rng.chance(0.5) { Direction.southeast } else { Direction.southwest }
+  while route.size < turn_count {
+    (direction, plot) = rng.choice(ways_on(route[route.size - 1], heading)) else break
+    heading = direction
+    route.push(plot)
+  }
+
+  route
+}
+
+fn ways_on(from: Plot, heading: Direction) -> List<(Direction, Plot)> {
+  var ways = List<(Direction, Plot)>()
+  for veer in -1..=1 {
+    direction = Direction.all[(Int(heading) + veer).floor_mod(6)]
+    plot = valley.step(from, direction) else continue
+    if casts_whole_shadow(plot) { ways.push((direction, plot)) }
+  }
+
+  ways
+}
+
+fn casts_whole_shadow(kingdom: Plot) -> Bool { valley.neighbors(kingdom).count(is_field) == 6 }
