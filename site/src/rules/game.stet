@@ -1,0 +1,136 @@
+// A whole game. On each turn one family claims a word or passes, the kingdom pays both families,
+// the taxed fields are replanted, and the kingdom moves on.
+import random { Rng }
+import ./land { Family, Land, is_chain, is_field }
+import ./outlook { Outlook, Refusal, forecast_turns }
+import ./route { turn_count }
+import ./sowing
+import ./valley { Plot, is_shaded, plot_count, plots }
+import ./words
+
+pub data Coins { player: Int = 0, rival: Int = 0 }
+
+pub fn Coins.of(self, family: Family) -> Int {
+  if family == :player { @player } else { @rival }
+}
+
+// A pass has no fields and an empty word.
+pub data Turn { family: Family, fields: List<Plot>, word: Text, tax: Coins }
+
+pub type Outcome = won(Family) | tied
+
+pub type Game {
+  pub readonly land: Land,
+  pub readonly turns: List<Turn> = [],
+  pub readonly purses: Coins = Coins {},
+  route: List<Plot>,
+  rng: Rng,
+}
+  claim @turns.size <= turn_count and @route.size == turn_count
+  // Every coin in a purse is in the ledger.
+  claim @purses.player == @turns.sum(turn => turn.tax.player)
+  claim @purses.rival == @turns.sum(turn => turn.tax.rival)
+
+// The same valley number always gives the same first letters and the same route.
+pub fn Game.new(valley_number: Int) -> Game {
+  var rng = random.new(valley_number)
+  letters = sowing.sow(edit rng)
+  planned = route.plan(edit rng)
+  Game { land: Land(letters), route: planned, rng }
+}
+
+pub fn Game.is_over(self) -> Bool { @turns.size == turn_count }
+
+pub fn Game.mover(self) -> Family {
+  if @turns.size % 2 == 0 { :player } else { :rival }
+}
+
+pub fn Game.outlook(self) -> Outlook {
+  // The forecast is the next five turns of the real route, or as many as are left.
+  claim result.forecast.size == min(5, turn_count - @turns.size)
+  claim every ahead in 0..result.forecast.size {
+    result.forecast[ahead] == @route[@turns.size + ahead]
+  }
+
+  Outlook {
+    land: @land,
+    mover: @mover(),
+    forecast: @route[@turns.size..].first_items(forecast_turns),
+    played: @turns.map(turn => turn.word),
+  }
+}
+
+// Plays one turn for the mover, who passes if there are no fields.
+pub fn Game.play(edit self, fields: [Plot]) fails Refusal {
+  spec before = old self
+  spec mover = before.mover()
+  spec spelled = before.land.spell(fields)
+  spec is_new_word = words.is_word(spelled) and not before.outlook().played.has(spelled)
+  spec is_connected = any field in fields {
+    any held in 0..plot_count {
+      before.land.owners[held] == mover and (held == field or valley.touches(held, field))
+    }
+  }
+
+  spec is_legal = fields.size >= 3 and is_chain(fields) and is_new_word and is_connected
+
+  // Just the legal words are accepted, and one that's refused changes nothing.
+  claim succeeds == (not before.is_over() and (fields.is_empty() or is_legal))
+  claim if fails { identical(self, before) }
+  claim if succeeds { @mover() != mover and @turns.size == before.turns.size + 1 }
+  claim @route == before.route
+
+  // The word's fields go to the mover, and no others change hands.
+  claim if succeeds {
+    every plot in 0..plot_count {
+      @land.owners[plot] == if fields.has(plot) { some(mover) } else { before.land.owners[plot] }
+    }
+  }
+
+  // Each shaded field pays one coin to its owner.
+  claim if succeeds {
+    every family: Family {
+      @purses.of(family) - before.purses.of(family) == plots.count(plot => {
+        is_field(plot)
+          and is_shaded(plot, before.route[before.turns.size])
+          and @land.owners[plot] == family
+      })
+    }
+  }
+
+  // The fields that paid have new letters, and the others keep theirs.
+  claim if succeeds {
+    every plot in 0..plot_count {
+      (@land.letters[plot] != before.land.letters[plot])
+        == (is_field(plot)
+          and is_shaded(plot, before.route[before.turns.size])
+          and @land.owners[plot] is not none)
+    }
+  }
+
+  // Whatever is played, nobody loses a coin that they've earned.
+  claim @purses.player >= before.purses.player and @purses.rival >= before.purses.rival
+
+  if @is_over() { fail Refusal.harvest_is_in }
+  if not fields.is_empty() and @outlook().refusal(fields) is some(refusal) { fail refusal }
+
+  (family, word, kingdom) = (@mover(), @land.spell(fields), @route[@turns.size])
+  @land.grant(fields, family)
+  tax = Coins { player: @land.tax_due(:player, kingdom), rival: @land.tax_due(:rival, kingdom) }
+  @land.replant(kingdom, edit @rng)
+  @purses = Coins { player: @purses.player + tax.player, rival: @purses.rival + tax.rival }
+  @turns.push(Turn { family, fields, word, tax })
+}
+
+// This is none until the harvest.
+pub fn Game.outcome(self) -> Outcome? {
+  claim (result is none) == (@turns.size < 24)
+  claim every family: Family {
+    (result == Outcome.won(family))
+      == (@is_over() and @purses.of(family) > @purses.of(family.other()))
+  }
+
+  if not @is_over() { return none }
+  if @purses.player == @purses.rival { return :tied }
+  :won(if @purses.player > @purses.rival { :player } else { :rival })
+}
