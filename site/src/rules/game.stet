@@ -60,6 +60,11 @@ pub fn Game.outlook(self) -> Outlook {
   }
 }
 
+// Whether a plot is a field that the shadow is on this turn.
+spec fn is_dark(game: Game, plot: Plot) -> Bool {
+  not game.is_over() and is_field(plot) and is_shaded(plot, game.route[game.turns.size])
+}
+
 // Plays one turn for the mover, who passes if there are no fields.
 pub fn Game.play(edit self, fields: [Plot]) fails Refusal {
   spec before = old self
@@ -72,7 +77,12 @@ pub fn Game.play(edit self, fields: [Plot]) fails Refusal {
     }
   }
 
-  spec is_legal = fields.size >= 3 and is_chain(fields) and is_new_word and is_connected
+  spec is_unguarded = every field in fields {
+    not is_dark(before, field) or before.land.owners[field] != mover.other()
+  }
+
+  spec is_legal =
+    fields.size >= 3 and is_chain(fields) and is_new_word and is_connected and is_unguarded
 
   // Just the legal words are accepted, and one that's refused changes nothing.
   claim succeeds == (not before.is_over() and (fields.is_empty() or is_legal))
@@ -90,11 +100,8 @@ pub fn Game.play(edit self, fields: [Plot]) fails Refusal {
   // Each shaded field pays one coin to its owner.
   claim if succeeds {
     every family: Family {
-      @purses.of(family) - before.purses.of(family) == plots.count(plot => {
-        is_field(plot)
-          and is_shaded(plot, before.route[before.turns.size])
-          and @land.owners[plot] == family
-      })
+      @purses.of(family) - before.purses.of(family)
+        == plots.count(plot => { is_dark(before, plot) and @land.owners[plot] == family })
     }
   }
 
@@ -102,14 +109,17 @@ pub fn Game.play(edit self, fields: [Plot]) fails Refusal {
   claim if succeeds {
     every plot in 0..plot_count {
       (@land.letters[plot] != before.land.letters[plot])
-        == (is_field(plot)
-          and is_shaded(plot, before.route[before.turns.size])
-          and @land.owners[plot] is not none)
+        == (is_dark(before, plot) and @land.owners[plot] is not none)
     }
   }
 
-  // Whatever is played, nobody loses a coin that they've earned.
+  // Whatever is played, nobody loses a coin that they've earned, or a field that's about to pay.
   claim @purses.player >= before.purses.player and @purses.rival >= before.purses.rival
+  claim every plot in 0..plot_count {
+    if is_dark(before, plot) and before.land.owners[plot] is not none {
+      @land.owners[plot] == before.land.owners[plot]
+    }
+  }
 
   if @is_over() { fail Refusal.harvest_is_in }
   if not fields.is_empty() and @outlook().refusal(fields) is some(refusal) { fail refusal }

@@ -23,11 +23,20 @@ test "a word is paid for on the turn that it's claimed, and on the other family'
 
 test "a word takes the other family's fields, and their tax" {
   var game = sharest()
-  game.route[0] = 14
+  game.route[..2].fill(14)
   game.play([28, 29, 30, 31])
   game.play([30, 31, 32, 33])
+  game.play([])
   expect game.purses == Coins { player: 0, rival: 3 }
   expect game.land.owners[29] == Family.player and game.land.owners[30] == Family.rival
+}
+
+test "a field in the shadow can't be taken, though its owner may use it again" {
+  var game = sharest()
+  game.land.grant([31], :rival)
+  expect game.play([28, 29, 30, 31]) fails Refusal.guarded
+  game.land.grant([31], :player)
+  expect game.play([28, 29, 30, 31]) succeeds
 }
 
 test "each kind of bad word is refused for its own reason" {
@@ -41,7 +50,7 @@ test "each kind of bad word is refused for its own reason" {
 
 test "a word can't be taken back by playing it again" {
   var game = sharest()
-  game.route[0] = 14
+  game.route[..2].fill(14)
   game.play([28, 29, 30, 31, 32])
   expect game.play([28, 29, 30, 31, 32]) fails Refusal.already_played
 }

@@ -18,6 +18,7 @@ pub data Outlook {
 pub type Refusal =
   | harvest_is_in
   | not_a_chain
+  | guarded
   | too_short
   | unknown_word
   | already_played
@@ -27,12 +28,20 @@ pub type Refusal =
 pub fn Outlook.refusal(self, fields: [Plot]) -> Refusal? {
   if @forecast.is_empty() { return :harvest_is_in }
   if not is_chain(fields) { return :not_a_chain }
+  if fields.any(field => @is_guarded(field)) { return :guarded }
   if fields.size < words.shortest { return :too_short }
   word = @land.spell(fields)
   if not words.is_word(word) { return :unknown_word }
   if @played.has(word) { return :already_played }
   if not @land.connects(fields, @mover) { return :not_connected }
   none
+}
+
+// The other family's fields can't be taken while they're in the shadow. Without this rule, the best
+// play is to grab whatever is dark now, and the forecast hardly matters.
+pub fn Outlook.is_guarded(self, field: Plot) -> Bool {
+  kingdom = @forecast.first() else return false
+  valley.is_shaded(field, kingdom) and @land.owners[field] == @mover.other()
 }
 
 // How many coins a field will pay over the forecast, to whoever holds it.
