@@ -4,10 +4,12 @@ import ./valley { Plot, plot_count }
 
 // A letter is as likely as it's frequent here. Q is left out, since it would be useless without a
 // U.
-const vowels = "aaaaaaaeeeeeeeeeeiiiiioooooouu"
+const vowels = "aaaaaaaaaeeeeeeeeeeiiiiiiooooouu"
 
 const consonants =
   "bbbccccdddddfffgggghhhhjkkllllllmmmmnnnnnnnpppprrrrrrrrrsssssssstttttttttvwwxyyz"
+
+const most_awkward_letters = 2
 
 // Letters for the whole valley.
 pub fn sow(edit rng: Rng) -> List<Char> {
@@ -31,6 +33,7 @@ pub fn new_letter(letters: [Char], plot: Plot, edit rng: Rng) -> Char {
   bag = if rng.chance(vowel_chance(around.count(is_vowel))) { vowels } else { consonants }
   loop {
     letter = Char(bag[rng.below(bag.size)])
+    if is_awkward(letter) and letters.count(is_awkward) >= most_awkward_letters { continue }
     if letter != letters[plot] and (may_double(letter) or not around.has(letter)) { return letter }
   }
 }
@@ -43,6 +46,8 @@ table vowel_chance(vowels_around: Int) -> F64 {
 }
 
 fn is_vowel(letter: Char) -> Bool { letter is 'a' | 'e' | 'i' | 'o' | 'u' }
+
+fn is_awkward(letter: Char) -> Bool { letter is 'j' | 'k' | 'v' | 'x' | 'z' }
 
 // This has to allow two vowels, or a plot might have none that it could take.
 fn may_double(letter: Char) -> Bool { letter is 'e' | 'o' | 'l' | 's' | 't' }

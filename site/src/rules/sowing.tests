@@ -3,6 +3,7 @@ test "a valley is sown with letters, of which a quarter to a half are vowels" {
   letters = sow(edit rng)
   expect letters.all(letter => letter is 'a'..='z')
   expect 15 <= letters.count(is_vowel) <= 30
+  expect letters.count(is_awkward) <= 2
 }
 
 test "a plot can be replanted when every vowel already grows around it" (seed: u32) {
