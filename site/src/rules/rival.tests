@@ -1,0 +1,70 @@
+import ./game { Outcome }
+import ./land { Land }
+
+// The rival can reach just two words: OAK to the north, and FIG to the south. ELM is too far west.
+fn orchard(forecast: [Plot]) -> Outlook {
+  var letters = List.filled(valley.plot_count, Char('q'))
+  for i, field in [24, 16, 9, 41, 48, 54, 28, 29, 30] { letters[field] = Char("oakfigelm"[i]) }
+  Outlook { land: Land(letters), mover: :rival, forecast, played: [] }
+}
+
+test "the search finds the words that connect, and no others" {
+  expect search.legal_words(orchard([30]), :full) == [[24, 16, 9], [41, 48, 54]]
+  expect hint(Outlook { ..orchard([30]), mover: :player }) == [28, 29, 30]
+}
+
+test "a rival heads for wherever the forecast says that the shadow is going" {
+  expect Rival.granny.choose(orchard([29, 21, 22, 15, 8])) == [24, 16, 9]
+  expect Rival.granny.choose(orchard([29, 38, 39, 47, 53])) == [41, 48, 54]
+}
+
+test "Pip sees only where the shadow is now" {
+  outlook = orchard([8, 47, 47, 47, 47])
+  expect Rival.pip.choose(outlook) == [24, 16, 9]
+  expect Rival.maud.choose(outlook) == [41, 48, 54]
+}
+
+test "a rival would rather take the player's field than an empty one, or one of its own" {
+  // The shadow will reach one field of each word, so the first would win the tie.
+  var outlook = orchard([30, 31, 32])
+  expect Rival.granny.choose(outlook) == [24, 16, 9]
+  if each(true, false) {
+    outlook.land.grant([41], :player)
+  } else {
+    outlook.land.grant([24], :rival)
+  }
+
+  expect Rival.granny.choose(outlook) == [41, 48, 54]
+}
+
+test "a rival passes when it has no word left" {
+  expect Rival.granny.choose(Outlook { ..orchard([30]), played: ["oak", "fig"] }).is_empty()
+}
+
+fn duel(valley_number: Int, first: Rival, second: Rival) -> Game {
+  var game = Game(valley_number)
+  while not game.is_over() {
+    chooser = if game.mover() == :player { first } else { second }
+    game.play(chooser.choose(game.outlook()))
+  }
+
+  game
+}
+
+test "each rival usually beats the one before, though it moves second" {
+  set_time_limit(120s)
+  rank = each(1..4)
+  var wins = 0
+  for number in 1..=10 {
+    if duel(number, Rival.all[rank - 1], Rival.all[rank]).outcome() == Outcome.won(:rival) {
+      wins += 1
+    }
+  }
+
+  expect wins >= 7
+}
+
+test "the player has an everyday word to open with" {
+  set_time_limit(120s)
+  expect not hint(Game(each(1..=200)).outlook()).is_empty()
+}
