@@ -1,0 +1,11 @@
+.outline { fill: transparent }
+
+.letter {
+  font: 700 31px var(--font-heading);
+  text-anchor: middle;
+  fill: var(--ink);
+  transition: fill 0.4s 0.3s;
+}
+
+.shaded .letter { fill: #fff }
+.due { fill: var(--gold); stroke: #7d5405; stroke-width: 1.2 }

@@ -1,0 +1,28 @@
+// The picture of the valley, drawn from the back to the front.
+import ../rules/outlook { Outlook }
+import ./backdrop { Backdrop }
+import ./field { Field }
+import ./ground { Ground }
+import ./kingdom { Kingdom, Shadow }
+import ./layout
+import ../rules/land { is_field }
+import ../rules/valley { plots }
+
+pub view Scene(outlook: Outlook) {
+  <svg
+    id="valley"
+    viewBox="0 0 {layout.width} {layout.height}"
+    role="group"
+    aria-label="The valley"
+  >
+    <g class="scenery" aria-hidden="true">
+      <Backdrop/>
+      <Ground land={outlook.land}/>
+      if outlook.forecast.first() is some(over) {
+        <Shadow over={over}/>
+        <Kingdom over={over}/>
+      }
+    </g>
+    for field in plots.filter(is_field) { <Field field={field} outlook={outlook}/> }
+  </svg>
+}
