@@ -14,3 +14,16 @@ main {
 
 header { position: absolute; top: 1rem; left: 1.25rem }
 .stage { align-self: center }
+
+.panel {
+  position: relative;
+  display: flex;
+  flex-direction: column;
+  gap: 1rem;
+  margin-block: 1rem;
+  padding: 1.1rem;
+  overflow-y: auto;
+  border-radius: 18px;
+  background: var(--parchment);
+  box-shadow: 0 0 0 1px #4a3a1022, 0 10px 30px #1d3a1033;
+}

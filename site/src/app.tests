@@ -1,9 +1,68 @@
-import test_tabs { css, open_tab }
+import test_tabs { css, wait }
+import ./helpers {
+  advice, click_fields, field, fields_with, first_game, purses, teeth, wait_for_turn, word,
+}
 
 with test_tabs
 
 test "the valley has 59 lettered fields, and seven of them are in the shadow" {
-  tab = open_tab("/")
+  tab = first_game()
   expect tab.count(css(".field .letter")) == 59
-  expect tab.count(css(".field.shaded")) == 7
+  expect fields_with(tab, ".shaded") == [7, 8, 13, 14, 15, 21, 22]
+}
+
+test "a field has a gold dot for each forecast turn that it's shaded" {
+  tab = first_game()
+  expect [0, 8, 14, 13, 45, 46].map(plot => tab.count(css("#field-{plot} .due")))
+    == [0, 1, 2, 3, 1, 0]
+}
+
+test "the player claims a word, is paid, and the rival answers" {
+  tab = first_game()
+  click_fields(tab, teeth)
+  expect word(tab) == "TEETH" and advice(tab) == "TEETH adds 13 coins to your forecast."
+  tab.click("Claim")
+  wait_for_turn(tab, 2)
+  expect fields_with(tab, "[aria-label*=yours]") == [13, 14, 18, 19, 20, 27, 28, 35]
+  expect tab.count(css(".soil.player")) == 9 and tab.count(css(".soil.rival")) == 4
+  expect purses(tab) == ["2", "0"]
+  expect fields_with(tab, ".shaded") == [6, 7, 12, 13, 14, 20, 21]
+
+  // The shadow is too far west for Pip to reach, and it's over three of the player's fields.
+  wait_for_turn(tab, 3)
+  expect purses(tab) == ["5", "0"] and tab.count(css(".soil.rival")) > 4
+}
+
+test "just the taxed fields get new letters" {
+  tab = first_game()
+  before = tab.texts(css(".letter"))
+  click_fields(tab, teeth)
+  tab.click("Claim")
+  wait_for_turn(tab, 2)
+  after = tab.texts(css(".letter"))
+  for i in 0..59 { expect (before[i] != after[i]) == (i == 13 or i == 14) }
+}
+
+test "a word that can't be claimed says why, and costs no turn" {
+  (plots, reason): (List<Int>, Text) = each(
+    ([28, 19], "Keep going. A word needs at least three letters."),
+    ([28, 29, 21], "TLF isn’t in the word list."),
+    ([14, 15, 9], "HAT is a word, but it doesn’t touch your land."),
+  )
+  tab = first_game()
+  click_fields(tab, plots)
+  expect advice(tab) == reason
+  tab.press_in("Claim", "enter")
+  wait(10s)
+  expect tab.is_visible("Turn 1 of 24")
+}
+
+test "the player can't spell or pass during the rival's turn" {
+  tab = first_game()
+  click_fields(tab, teeth)
+  tab.click("Pass")
+  expect tab.is_disabled("Pass")
+  tab.click(field(28))
+  wait_for_turn(tab, 3)
+  expect word(tab) == "" and tab.count(css(".soil.player")) == 4
 }

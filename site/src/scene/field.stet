@@ -3,7 +3,7 @@ import ../rules/outlook { Outlook }
 import ../rules/valley { Plot }
 import ./layout
 
-pub view Field(field: Plot, outlook: Outlook) {
+pub view Field(field: Plot, outlook: Outlook, is_chosen: Bool, on.tap) {
   coins = outlook.coins_due(field)
 
   <g
@@ -13,6 +13,10 @@ pub view Field(field: Plot, outlook: Outlook) {
     transform={layout.center(field).translation()}
     role="button"
     aria-label={describe(field, outlook)}
+    aria-pressed={is_chosen}
+    tabindex="-1"
+    on.click={on.tap()}
+    on.keydown.space.prevent={on.tap()}
   >
     <path class="outline" d={layout.hexagon}/>
     <text class="letter" y="10">{outlook.land.spell([field]).upper_ascii()}</text>

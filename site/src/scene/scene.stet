@@ -1,5 +1,7 @@
 // The picture of the valley, drawn from the back to the front.
-import ../rules/outlook { Outlook }
+import ../state/draft
+import ../state/session
+import ./trail { Trail }
 import ./backdrop { Backdrop }
 import ./field { Field }
 import ./ground { Ground }
@@ -8,7 +10,10 @@ import ./layout
 import ../rules/land { is_field }
 import ../rules/valley { plots }
 
-pub view Scene(outlook: Outlook) {
+pub view Scene() {
+  outlook = session.outlook
+  chosen = if session.is_players_turn { draft.fields } else { session.rival_fields }
+
   <svg
     id="valley"
     viewBox="0 0 {layout.width} {layout.height}"
@@ -22,7 +27,15 @@ pub view Scene(outlook: Outlook) {
         <Shadow over={over}/>
         <Kingdom over={over}/>
       }
+      <Trail fields={chosen} family={outlook.mover} is_word={draft.can_claim}/>
     </g>
-    for field in plots.filter(is_field) { <Field field={field} outlook={outlook}/> }
+    for field in plots.filter(is_field) {
+      <Field
+        field={field}
+        outlook={outlook}
+        is_chosen={chosen.has(field)}
+        on.tap={draft.tap(field)}
+      />
+    }
   </svg>
 }

@@ -1,0 +1,38 @@
+// The first game is always in valley 16. Its plots and their letters are below. The kingdom starts
+// over plot 14, and goes on to 13, 20, 28 and 37.
+//
+//            0   1   2   3   4                   M N E E M
+//          5   6   7   8   9  10                P K E N T U
+//       11  12  13  14  15  16  17             R W T H A S E
+//     18  19  20  21  22  23  24  25          S E E F G D E A
+//   26  27  28  29  30  31  32  33  34       . D T L L N L M .
+//     35  36  37  38  39  40  41  42          P N M A S E N I
+//       43  44  45  46  47  48  49             E F C T E P U
+//         50  51  52  53  54  55                A N A G N S
+//           56  57  58  59  60                   E H W E W
+import test_tabs { BrowserTab, becomes_true, css, open_tab }
+
+pub const teeth = [28, 19, 20, 13, 14]
+
+pub fn first_game() -> BrowserTab { open_tab("/") }
+
+pub fn field(plot: Int) -> Text { css("#field-{plot}") }
+
+pub fn click_fields(tab: BrowserTab, plots: [Int]) {
+  for plot in plots { tab.click(field(plot)) }
+}
+
+// The plots whose fields match the rest of a selector.
+pub fn fields_with(tab: BrowserTab, selector: Str) -> List<Int> {
+  List.filled_by(61, plot => plot).filter(plot => tab.count(css("#field-{plot}{selector}")) > 0)
+}
+
+pub fn word(tab: BrowserTab) -> Text { tab.texts(css(".word .tile")).join("") }
+
+pub fn advice(tab: BrowserTab) -> Text { tab.texts(css(".advice")).join("") }
+
+pub fn purses(tab: BrowserTab) -> List<Text> { tab.texts(css(".purse .coins")) }
+
+pub fn wait_for_turn(tab: BrowserTab, number: Int) {
+  expect becomes_true(15s, () => tab.is_visible("Turn {number} of 24"))
+}

@@ -1,0 +1,64 @@
+// The word that's being spelled, what's to be said about it, and the buttons that play it.
+import ../rules/outlook { Refusal, Worth }
+import ../state/draft
+import ../state/session
+
+pub view WordBar() {
+  fields = if session.is_players_turn { draft.fields } else { session.rival_fields }
+  word = session.outlook.land.spell(fields).upper_ascii()
+
+  <section class="word-bar {session.outlook.mover.name}" aria-label="This turn">
+    <div class="word" aria-hidden="true">
+      for i, letter in word.bytes key i { <span class="tile">"{Char(letter)}"</span> }
+      for slot in word.size..3 { <span class="slot"></span> }
+    </div>
+    <p class="advice" role="status">{advice(word)}</p>
+    <div class="buttons">
+      <button
+        id="claim"
+        class="primary"
+        aria-disabled={not draft.can_claim}
+        on.click={draft.claim_fields()}
+      >
+        "Claim"
+      </button>
+      <button disabled={draft.fields.is_empty()} on.click={draft.clear()}>"Clear"</button>
+      <button disabled={not session.is_players_turn} on.click={draft.pass()}>"Pass"</button>
+    </div>
+  </section>
+}
+
+fn advice(word: Str) -> Text {
+  if session.is_rivals_turn { return "{session.rival.title} is looking over the fields…" }
+  if draft.fields.is_empty() {
+    return "Spell a word that touches your blue land. Aim for the gold dots."
+  }
+
+  if draft.refusal is some(refusal) { return explain(refusal, word) }
+  appraise(session.outlook.worth(draft.fields), word)
+}
+
+fn explain(refusal: Refusal, word: Str) -> Text {
+  match refusal {
+    :harvest_is_in => "The harvest is in."
+    :not_a_chain => "Each field has to touch the one before it."
+    :guarded => "{session.rival.title}’s fields can’t be taken while they’re in the shadow."
+    :too_short => "Keep going. A word needs at least three letters."
+    :unknown_word => "{word} isn’t in the word list."
+    :already_played => "{word} has already been played in this game."
+    :not_connected => "{word} is a word, but it doesn’t touch your land."
+  }
+}
+
+fn appraise(worth: Worth, word: Str) -> Text {
+  if worth.gained == 0 {
+    return "{word} is a word, but it adds no coins to your forecast."
+  }
+
+  gain = "{word} adds {worth.gained.with_noun("coin", "coins")} to your forecast"
+  if worth.taken == 0 {
+    "{gain}."
+  } else {
+    "{gain}, and takes {worth.taken} from {session.rival.title}’s."
+  }
+}

@@ -1,0 +1,26 @@
+// The word that the player is spelling.
+import ../rules/tracing
+import ../rules/valley { Plot }
+import ./session
+
+pub var fields: List<Plot> = []
+
+pub live refusal = session.outlook.refusal(@fields)
+pub live can_claim = session.is_players_turn and @refusal is none
+
+pub fn tap(field: Plot) {
+  if session.is_players_turn { @fields = tracing.after_tap(@fields, field) }
+}
+
+pub fn clear() { @fields = [] }
+
+pub fn claim_fields() {
+  if not @can_claim { return }
+  session.play(@fields)
+  clear()
+}
+
+pub fn pass() {
+  session.play([])
+  clear()
+}
