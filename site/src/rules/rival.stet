@@ -33,12 +33,19 @@ pub fn hint(outlook: Outlook) -> List<Plot> {
   best_word(outlook, search.legal_words(outlook, :everyday))
 }
 
-// Of two words that are worth as much, the longer is better, since it spreads further.
+// Of two words that are worth as much, the better one gets nearer to the kingdom, or else is
+// longer.
 fn best_word(outlook: Outlook, choices: [List<Plot>]) -> List<Plot> {
   claim if choices.is_empty() { result.is_empty() } else { choices.has(result) }
   claim every other in choices { value(outlook, other) <= value(outlook, result) }
 
-  choices.max_by(fields => (value(outlook, fields), fields.size)) else []
+  choices.max_by(fields => (value(outlook, fields), -gap(outlook, fields), fields.size)) else []
+}
+
+// How near a word gets to where the forecast ends.
+fn gap(outlook: Outlook, fields: [Plot]) -> Int {
+  kingdom = outlook.forecast.last() else return 0
+  fields.map(field => valley.distance(field, kingdom)).min() else 0
 }
 
 // How far a word would move the gap between the purses. A coin that's taken from the other family

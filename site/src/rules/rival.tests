@@ -18,6 +18,11 @@ test "a rival heads for wherever the forecast says that the shadow is going" {
   expect Rival.granny.choose(orchard([29, 38, 39, 47, 53])) == [41, 48, 54]
 }
 
+test "a rival that can't reach the shadow moves toward it" {
+  expect Rival.pip.choose(orchard([12])) == [24, 16, 9]
+  expect Rival.pip.choose(orchard([44])) == [41, 48, 54]
+}
+
 test "Pip sees only where the shadow is now" {
   outlook = orchard([8, 47, 47, 47, 47])
   expect Rival.pip.choose(outlook) == [24, 16, 9]

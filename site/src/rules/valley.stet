@@ -68,6 +68,13 @@ pub proof fn touching_is_mutual(a: Plot, b: Plot) {
   claim not touches(a, a)
 }
 
+// The fewest steps from one plot to another.
+pub fn distance(a: Plot, b: Plot) -> Int {
+  across = (spot(a).column - spot(b).column).abs()
+  down = (spot(a).row - spot(b).row).abs()
+  max(down, (across + down) / 2)
+}
+
 pub fn neighbors(plot: Plot) -> [Plot] { neighbor_lists[plot] }
 
 // The next plot in a direction, or none at the edge of the valley.

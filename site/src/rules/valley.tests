@@ -17,3 +17,8 @@ test "the directions go clockwise, and stop at the edge" {
 test "the shadow is a flower of seven plots" {
   expect plots.filter(plot => is_shaded(plot, 14)) == [7, 8, 13, 14, 15, 21, 22]
 }
+
+test "plots are one step apart just when they touch" {
+  expect plots.all(a => plots.all(b => (distance(a, b) == 1) == touches(a, b)))
+  expect distance(west_end, east_end) == 8 and distance(2, 58) == 8 and distance(0, 31) == 5
+}
