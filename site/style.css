@@ -27,3 +27,15 @@
 @media (prefers-reduced-motion: reduce) {
   *, ::before, ::after { animation: none !important; transition: none !important }
 }
+
+.panel h2 {
+  display: flex;
+  align-items: baseline;
+  justify-content: space-between;
+  margin: 0 0 0.35rem;
+  padding-top: 0.7rem;
+  border-top: 1px solid var(--rule);
+  font-size: 1.1rem;
+}
+
+.panel h2 small { font: 400 0.78rem var(--font-sans); letter-spacing: 0; color: var(--faded-ink) }

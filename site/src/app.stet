@@ -1,4 +1,5 @@
 import site
+import ./panel/forecast { Forecast }
 import ./panel/purses { Purses }
 import ./panel/word_bar { WordBar }
 import ./scene/scene { Scene }
@@ -12,6 +13,7 @@ view Page() {
     <div class="panel">
       <Purses/>
       <WordBar/>
+      <Forecast/>
     </div>
   </main>
 }

@@ -36,6 +36,10 @@ fn first_owner(field: Plot) -> Family? {
   Family.all.first_where(family => touches(field, family.farmhouse()))
 }
 
+pub fn Land.held_by(self, family: Family) -> List<Plot> {
+  plots.filter(plot => @owners[plot] == family)
+}
+
 pub fn Land.spell(self, fields: [Plot]) -> Text {
   var word = ""
   for field in fields { word.push_char(@letters[field]) }

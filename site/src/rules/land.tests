@@ -1,12 +1,8 @@
 fn land_of(letter: Char) -> Land { Land(List.filled(plot_count, letter)) }
 
-fn held_by(land: Land, family: Family) -> List<Plot> {
-  plots.filter(plot => land.owners[plot] == family)
-}
-
 test "each family starts with a farmhouse and three fields" {
-  expect held_by(land_of('a'), :player) == [18, 26, 27, 35]
-  expect held_by(land_of('a'), :rival) == [25, 33, 34, 42]
+  expect land_of('a').held_by(:player) == [18, 26, 27, 35]
+  expect land_of('a').held_by(:rival) == [25, 33, 34, 42]
 }
 
 test "a chain can't jump, cross itself or go through a farmhouse" {
@@ -26,8 +22,8 @@ test "fields connect if any one of them touches the family's land" {
 test "a granted field changes hands" {
   var land = land_of('a')
   land.grant([32, 33], :player)
-  expect held_by(land, :player) == [18, 26, 27, 32, 33, 35]
-  expect held_by(land, :rival) == [25, 34, 42]
+  expect land.held_by(:player) == [18, 26, 27, 32, 33, 35]
+  expect land.held_by(:rival) == [25, 34, 42]
 }
 
 test "only fields that are both shaded and held are taxed and replanted" {

@@ -15,10 +15,7 @@ pub view Ground(land: Land) {
     </g>
   }
   for family in Family.all {
-    <path
-      class="fence {family.name}"
-      d={layout.border(plots.filter(plot => land.owners[plot] == family))}
-    />
+    <path class="fence {family.name}" d={layout.border(land.held_by(family))}/>
     <g class={family.name} transform={layout.center(family.farmhouse()).translation()}>
       <Farmhouse/>
     </g>

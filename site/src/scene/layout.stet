@@ -4,6 +4,9 @@ import ../rules/valley { Direction, Plot, plots }
 pub const width = 720.0
 pub const height = 804.0
 
+// A viewBox for the plots alone.
+pub const ground_box = "14 216 692 568"
+
 // A plot is a little flatter than a regular hexagon, so that the ground seems to lie under the sky.
 const half_width = 38.0
 const half_height = 40.0
@@ -43,6 +46,11 @@ pub fn between(a: Plot, b: Plot) -> Point {
   Point { x: (center(a).x + center(b).x) / 2.0, y: (center(a).y + center(b).y) / 2.0 }
 }
 
+// In degrees, clockwise from east.
+pub fn bearing(from: Plot, to: Plot) -> F64 {
+  (center(to).y - center(from).y).atan2(center(to).x - center(from).x).to_degrees().round()
+}
+
 pub fn open_path(points: [Point]) -> Text {
   "M" + points.map(point => "{point.x} {point.y}").join("L")
 }
@@ -59,6 +67,11 @@ fn flower_corners() -> List<Point> {
   }
 
   outline
+}
+
+// A path that covers these plots.
+pub fn area(covered: [Plot]) -> Text {
+  covered.map(plot => closed_path(corners.map(corner => center(plot).plus(corner)))).join("")
 }
 
 // A path along every edge between these plots and the rest of the world.

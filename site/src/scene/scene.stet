@@ -3,6 +3,8 @@ import ../state/draft
 import ../state/session
 import ./trail { Trail }
 import ./backdrop { Backdrop }
+import ../panel/forecast
+import ./course { Course }
 import ./field { Field }
 import ./ground { Ground }
 import ./kingdom { Kingdom, Shadow }
@@ -27,6 +29,7 @@ pub view Scene() {
         <Shadow over={over}/>
         <Kingdom over={over}/>
       }
+      <Course forecast={outlook.forecast} outlined={forecast.outlined}/>
       <Trail fields={chosen} family={outlook.mover} is_word={draft.can_claim}/>
     </g>
     for field in plots.filter(is_field) {

@@ -8,6 +8,12 @@ pub var fields: List<Plot> = []
 pub live refusal = session.outlook.refusal(@fields)
 pub live can_claim = session.is_players_turn and @refusal is none
 
+pub live land_if_claimed = {
+  var land = session.outlook.land
+  if @can_claim { land.grant(@fields, :player) }
+  land
+}
+
 pub fn tap(field: Plot) {
   if session.is_players_turn { @fields = tracing.after_tap(@fields, field) }
 }

@@ -1,0 +1,37 @@
+import test_tabs { BrowserTab, css }
+import ../helpers { click_fields, first_game, teeth, wait_for_turn }
+
+with test_tabs
+
+fn transform(tab: BrowserTab, selector: Str) -> Text? { tab.attribute(css(selector), "transform") }
+
+test "the forecast shows the tax as the land stands, and as it would with the word" {
+  tab = first_game()
+  expect tab.texts(css(".tax .player")) == ["0", "0", "0", "1", "0"]
+  click_fields(tab, teeth)
+  expect tab.texts(css(".tax .player")) == ["2", "3", "4", "4", "1"]
+  expect tab.texts(css(".tax .rival")) == ["0", "0", "0", "0", "0"]
+  tab.click("Clear")
+  expect tab.texts(css(".tax .player")) == ["0", "0", "0", "1", "0"]
+}
+
+test "the maps and the arrows follow the route" {
+  tab = first_game()
+  for i, center in ["360 380", "284 380", "246 440", "208 500", "246 560"] {
+    expect transform(tab, ".day:nth-child({i + 1}) .shade") == "translate({center})"
+  }
+
+  expect tab.count(css(".arrow")) == 4
+  expect tab.count(css(`.arrow[transform="translate(322 380) rotate(180)"]`)) == 1
+  expect tab.count(css(`.arrow[transform="translate(227 530) rotate(58)"]`)) == 1
+}
+
+test "next turn's shadow is outlined, unless the pointer is on another turn" {
+  tab = first_game()
+  expect transform(tab, ".coming") == "translate(284 380)"
+  tab.hover("In 3 turns: 1 for you, 0 for Pip")
+  expect transform(tab, ".coming") == "translate(208 500)"
+  tab.click("Pass")
+  wait_for_turn(tab, 2)
+  expect transform(tab, ".coming") == "translate(246 440)"
+}
