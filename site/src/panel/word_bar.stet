@@ -23,7 +23,7 @@ pub view WordBar() {
         "Claim"
       </button>
       <button disabled={draft.fields.is_empty()} on.click={draft.clear()}>"Clear"</button>
-      <button disabled={not session.is_players_turn} on.click={draft.pass()}>"Pass"</button>
+      <button disabled={not session.is_players_turn} on.click={session.play([])}>"Pass"</button>
     </div>
   </section>
 }

@@ -1,4 +1,5 @@
 // How the computer chooses its words.
+import json { Json }
 import ./game { Game }
 import ./outlook { Outlook }
 import ./search
@@ -12,6 +13,8 @@ pub table Rival | title: Str | vocabulary: Vocabulary | longest_word: Int | fore
   silas         | "Silas"    | :everyday              | 6                 | 3
   granny        | "Granny"   | :full                  | 8                 | 5
 }
+
+pub Rival is Json
 
 // How much a coin counts on each turn of the forecast. One that's far off counts for less, since
 // its field may be taken before the shadow gets there.

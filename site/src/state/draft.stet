@@ -21,12 +21,5 @@ pub fn tap(field: Plot) {
 pub fn clear() { @fields = [] }
 
 pub fn claim_fields() {
-  if not @can_claim { return }
-  session.play(@fields)
-  clear()
-}
-
-pub fn pass() {
-  session.play([])
-  clear()
+  if @can_claim { session.play(@fields) }
 }

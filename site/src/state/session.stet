@@ -1,25 +1,40 @@
 // The game that's being played, and the pacing of its turns.
-import ../rules/game { Game }
-import ../rules/rival { Rival }
+import storage
+import ../rules/record { Record }
 import ../rules/valley { Plot }
+import ./draft
 
-pub var game = Game(16)
-pub var rival = Rival.pip
+live saved = storage.slot("shadow-tax", Record {}, on.outside_change: drop_unfinished_turn())
 
 // As much of the rival's word as it has spelled out so far.
 pub var rival_fields: List<Plot> = []
 
+pub live record = @saved.value
+pub live rival = @record.rival
+pub live game = @record.replay()
 pub live outlook = @game.outlook()
 pub live is_players_turn = not @game.is_over() and @game.mover() == :player
 pub live is_rivals_turn = not @game.is_over() and @game.mover() == :rival
 
 // The player passes if there are no fields.
 pub fn play(fields: [Plot]) {
-  if @is_players_turn { @game.play(fields) }
+  if @is_players_turn { take_turn(fields) }
+}
+
+fn take_turn(fields: [Plot]) {
+  seen = @record
+  _ = @saved.change(it => it.add_move(fields, seen))
+  drop_unfinished_turn()
+}
+
+fn drop_unfinished_turn() {
+  @rival_fields = []
+  draft.clear()
 }
 
 task play_for_rival {
   run while @is_rivals_turn
+  restart on @record
 
   await sleep(1s)
   choice = @rival.choose(@game.outlook())
@@ -29,6 +44,5 @@ task play_for_rival {
   }
 
   await sleep(500ms)
-  @rival_fields = []
-  @game.play(choice)
+  take_turn(choice)
 }

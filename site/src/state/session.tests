@@ -1,0 +1,55 @@
+import test_tabs { css, open_tab, wait }
+import ../helpers { click_fields, first_game, purses, teeth, wait_for_turn, word }
+
+with test_tabs
+
+test "a reload at any moment of a round loses nothing, and repeats nothing" {
+  tab = first_game()
+  click_fields(tab, teeth)
+  tab.click("Claim")
+  wait(700ms * each(0..8))
+  tab.reload()
+  wait(20s)
+  expect tab.is_visible("Turn 3 of 24") and purses(tab) == ["5", "0"]
+}
+
+test "two tabs share one game, and the rival moves only once" {
+  first = first_game()
+  second = open_tab("/")
+  click_fields(second, [18, 19])
+  click_fields(first, teeth)
+  first.click("Claim")
+  wait(20s)
+  for tab in [first, second] {
+    expect tab.is_visible("Turn 3 of 24") and purses(tab) == ["5", "0"] and word(tab) == ""
+  }
+
+  expect first.texts(css(".letter")) == second.texts(css(".letter"))
+}
+
+test "a tab that hasn't heard of the last move can't pass for the rival" {
+  tab = first_game()
+  tab.store(:local, "shadow-tax", `{"moves":[[28,19,20,13,14]]}`, is_heard: false)
+  tab.click("Pass")
+  wait_for_turn(tab, 3)
+  expect tab.count(css(".soil.rival")) > 4
+}
+
+test "a saved game is played up to its first illegal move, and goes on from there" {
+  tab = first_game()
+  tab.store(:local, "shadow-tax", each(`{"moves":[[0,60,30],[]]}`, `{"moves":[[99]]}`, "junk"))
+  expect tab.is_visible("Turn 1 of 24")
+  click_fields(tab, teeth)
+  tab.click("Claim")
+  wait_for_turn(tab, 3)
+  expect purses(tab) == ["5", "0"]
+}
+
+test "the game goes on when it can't be saved" {
+  tab = first_game()
+  tab.set_storage_full(true)
+  click_fields(tab, teeth)
+  tab.click("Claim")
+  wait_for_turn(tab, 3)
+  expect purses(tab) == ["5", "0"]
+}
