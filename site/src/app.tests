@@ -1,6 +1,7 @@
 import test_tabs { css, wait }
 import ./helpers {
-  advice, click_fields, field, fields_with, first_game, purses, teeth, wait_for_turn, word,
+  advice, click_fields, field, fields_with, first_game, purses, seventh_turn, teeth, wait_for_turn,
+  word,
 }
 
 with test_tabs
@@ -65,4 +66,28 @@ test "the player can't spell or pass during the rival's turn" {
   tab.click(field(28))
   wait_for_turn(tab, 3)
   expect word(tab) == "" and tab.count(css(".soil.player")) == 4
+}
+
+test "a coin falls on each taxed field, and nothing can be played meanwhile" {
+  tab = first_game()
+  click_fields(tab, teeth)
+  tab.double_click("Claim")
+  wait(1s)
+  expect advice(tab) == "You claimed TEETH. The kingdom pays you 2 and Pip 0."
+  expect tab.count(css(".payment")) == 2 and tab.is_disabled("Pass")
+  expect tab.count(css(`.payment[transform="translate(284 380)"]`)) == 1
+  expect tab.count(css(`.payment[transform="translate(360 380)"]`)) == 1
+  wait(20s)
+  expect tab.count(css(".payment")) == 0 and tab.is_visible("Turn 3 of 24")
+}
+
+test "the rival's shaded fields have padlocks, and its others can be taken" {
+  tab = seventh_turn()
+  expect advice(tab) == "Pip claimed NEST. Your turn."
+  expect fields_with(tab, " .padlock") == [39]
+  click_fields(tab, [37, 38, 39])
+  expect word(tab) == "MAT" and tab.is_disabled("Claim")
+  expect advice(tab) == "Pip’s fields can’t be taken while they’re in the shadow."
+  click_fields(tab, [6, 7, 1])
+  expect advice(tab) == "KEN adds 6 coins to your forecast, and takes 3 from Pip’s."
 }

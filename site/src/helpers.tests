@@ -16,6 +16,15 @@ pub const teeth = [28, 19, 20, 13, 14]
 
 pub fn first_game() -> BrowserTab { open_tab("/") }
 
+// The player has claimed TEETH and passed twice, and Pip has claimed MUSE, KNEE and NEST. The
+// kingdom is over plot 30, and goes on to 21, 13, 7 and 8.
+pub fn seventh_turn() -> BrowserTab {
+  tab = first_game()
+  moves = "[[28,19,20,13,14],[4,10,16,17],[],[6,1,2,3],[],[41,40,39,46]]"
+  tab.store(:local, "shadow-tax", `{"moves":` + moves + "}")
+  tab
+}
+
 pub fn field(plot: Int) -> Text { css("#field-{plot}") }
 
 pub fn click_fields(tab: BrowserTab, plots: [Int]) {

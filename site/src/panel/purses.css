@@ -14,7 +14,14 @@
 
 .moving { border-color: var(--family) }
 .name { font-size: 0.75rem; font-weight: 700; letter-spacing: 0.08em; text-transform: uppercase }
-.coins { display: flex; align-items: center; gap: 0.35rem; font: 700 2rem / 1.1 var(--font-heading) }
+
+.coins {
+  display: flex;
+  align-items: center;
+  gap: 0.35rem;
+  font: 700 2rem / 1.1 var(--font-heading);
+  animation: jingle 0.5s;
+}
 
 .coins::before {
   content: "";
@@ -28,3 +35,5 @@
 
 .calendar { display: grid; gap: 0.3rem; font-size: 0.85rem; text-align: center }
 progress { width: 100% }
+
+@keyframes jingle { 30% { scale: 1.25 } }

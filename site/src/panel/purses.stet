@@ -19,10 +19,11 @@ pub view Purses() {
 }
 
 view Purse(family: Family, name: Str) {
+  coins = session.game.purses.of(family)
   is_moving = session.outlook.mover == family and not session.game.is_over()
 
   <div class="purse {family.name}" class.moving={is_moving}>
     <span class="name">{name}</span>
-    <strong class="coins">"{session.game.purses.of(family)}"</strong>
+    <strong key={coins} class="coins">"{coins}"</strong>
   </div>
 }

@@ -1,11 +1,12 @@
 // The word that's being spelled, what's to be said about it, and the buttons that play it.
+import ../rules/game { Turn }
 import ../rules/outlook { Refusal, Worth }
 import ../state/draft
 import ../state/session
 
 pub view WordBar() {
   fields = if session.is_players_turn { draft.fields } else { session.rival_fields }
-  word = session.outlook.land.spell(fields).upper_ascii()
+  word = (session.playback?.turn.word else session.outlook.land.spell(fields)).upper_ascii()
 
   <section class="word-bar {session.outlook.mover.name}" aria-label="This turn">
     <div class="word" aria-hidden="true">
@@ -29,13 +30,26 @@ pub view WordBar() {
 }
 
 fn advice(word: Str) -> Text {
+  if session.playback is some(playback) { return report(playback.turn) }
   if session.is_rivals_turn { return "{session.rival.title} is looking over the fields…" }
-  if draft.fields.is_empty() {
-    return "Spell a word that touches your blue land. Aim for the gold dots."
-  }
-
+  if session.is_players_turn and draft.fields.is_empty() { return prompt() }
   if draft.refusal is some(refusal) { return explain(refusal, word) }
   appraise(session.outlook.worth(draft.fields), word)
+}
+
+fn prompt() -> Text {
+  last = session.game.turns.last()
+    else return "Spell a word that touches your blue land. Aim for the gold dots."
+  "{summarize(last)} Your turn."
+}
+
+fn summarize(turn: Turn) -> Text {
+  who = if turn.family == :player { "You" } else { session.rival.title }
+  if turn.fields.is_empty() { "{who} passed." } else { "{who} claimed {turn.word.upper_ascii()}." }
+}
+
+fn report(turn: Turn) -> Text {
+  "{summarize(turn)} The kingdom pays you {turn.tax.player} and {session.rival.title} {turn.tax.rival}."
 }
 
 fn explain(refusal: Refusal, word: Str) -> Text {

@@ -14,7 +14,7 @@ pub view Course(forecast: [Plot], outlined: Int) {
     (from, to) = (forecast[ahead - 1], forecast[ahead])
     <path
       class="arrow"
-      d="M-8-10L11 0L-8 10L-3 0Z"
+      d="M-7-9h6L7 0L-1 9h-6L0 0Z"
       transform="{layout.between(from, to).translation()} rotate({layout.bearing(from, to)})"
     />
   }

@@ -10,8 +10,13 @@
   text-anchor: middle;
   fill: var(--ink);
   transition: fill 0.4s 0.3s;
+  transform-origin: 0 12px;
+  animation: sprout 0.7s cubic-bezier(0.3, 1.5, 0.5, 1);
 }
 
 .shaded .letter { fill: #fff }
 [aria-pressed="true"] .letter { fill: #fff; transition: none }
 .due { fill: var(--gold); stroke: #7d5405; stroke-width: 1.2 }
+.padlock { fill: #ffe2d6 }
+
+@keyframes sprout { from { scale: 0 } }

@@ -4,6 +4,7 @@ import ../rules/valley { Plot }
 import ./layout
 
 pub view Field(field: Plot, outlook: Outlook, is_chosen: Bool, on.tap) {
+  letter = outlook.land.spell([field]).upper_ascii()
   coins = outlook.coins_due(field)
 
   <g
@@ -19,7 +20,11 @@ pub view Field(field: Plot, outlook: Outlook, is_chosen: Bool, on.tap) {
     on.keydown.space.prevent={on.tap()}
   >
     <path class="outline" d={layout.hexagon}/>
-    <text class="letter" y="10">{outlook.land.spell([field]).upper_ascii()}</text>
+    // The key makes a replanted letter a new element, which sprouts.
+    <text key={letter} class="letter" y="10">{letter}</text>
+    if outlook.is_guarded(field) and outlook.mover == :player {
+      <path class="padlock" d="M-5.5-25h11v8h-11ZM-4-25v-3a4 4 0 0 1 8 0v3h-2v-3a2 2 0 0 0-4 0v3Z"/>
+    }
     for coin in 0..coins {
       <circle class="due" cx={coin * 10 - (coins - 1) * 5} cy="22" r="4.2"/>
     }
@@ -30,6 +35,7 @@ fn describe(field: Plot, outlook: Outlook) -> Text {
   owner = match outlook.land.owners[field] {
     none => "unclaimed"
     some(:player) => "yours"
+    some(:rival) if outlook.is_guarded(field) => "your rival's and locked"
     some(:rival) => "your rival's"
   }
 

@@ -5,6 +5,10 @@
 .wild.tint-1 { fill: #e5e7b4 }
 .wild.tint-2 { fill: #ece3b2 }
 
+/* These are stronger, so that the owner still shows through the shadow. */
+.player.shaded { fill: #3fb4ff }
+.rival.shaded { fill: #ff4a1c }
+
 .furrows { stroke: #4a3a10; stroke-opacity: 0.06; stroke-width: 5; stroke-linecap: round }
 .fence { fill: none; stroke: var(--family); stroke-width: 4; stroke-linecap: round }
 

@@ -1,14 +1,16 @@
 // The soil of each plot in its owner's color, the fences and the farmhouses.
 import ../rules/land { Family, Land }
-import ../rules/valley { plots }
+import ../rules/valley { Plot, plots }
 import ./layout
 
-pub view Ground(land: Land) {
+pub view Ground(land: Land, kingdom: Plot?) {
   <path class="hedge" d={layout.border(plots)}/>
   for plot in plots {
+    // The squares and remainders only scatter the tints and the angles, for a patchwork look.
     <g transform={layout.center(plot).translation()}>
       <path
         class="soil {land.owners[plot]?.name else "wild"} tint-{plot * plot % 7 % 3}"
+        class.shaded={kingdom is some(over) and valley.is_shaded(plot, over)}
         d={layout.hexagon}
       />
       <path class="furrows" d={furrows} transform="rotate({plot * plot % 5 * 60 + 30})"/>

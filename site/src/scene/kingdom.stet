@@ -13,8 +13,8 @@ pub view Shadow(over: Plot) {
 
   <linearGradient id="gloom" x2="0" y2="1">
     <stop offset="0" stop-color="#2b2457" stop-opacity="0.3"/>
-    <stop offset="0.4" stop-color="#2b2457" stop-opacity="0.11"/>
-    <stop offset="1" stop-color="#2b2457" stop-opacity="0.08"/>
+    <stop offset="0.4" stop-color="#2b2457" stop-opacity="0.08"/>
+    <stop offset="1" stop-color="#2b2457" stop-opacity="0"/>
   </linearGradient>
   <path
     class="drifting"

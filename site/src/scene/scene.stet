@@ -9,6 +9,7 @@ import ./field { Field }
 import ./ground { Ground }
 import ./kingdom { Kingdom, Shadow }
 import ./layout
+import ./tax { FallingCoins }
 import ../rules/land { is_field }
 import ../rules/valley { plots }
 
@@ -24,7 +25,7 @@ pub view Scene() {
   >
     <g class="scenery" aria-hidden="true">
       <Backdrop/>
-      <Ground land={outlook.land}/>
+      <Ground land={outlook.land} kingdom={outlook.forecast.first()}/>
       if outlook.forecast.first() is some(over) {
         <Shadow over={over}/>
         <Kingdom over={over}/>
@@ -39,6 +40,9 @@ pub view Scene() {
         is_chosen={chosen.has(field)}
         on.tap={draft.tap(field)}
       />
+    }
+    if (session.playback?.is_paying else false) and outlook.forecast.first() is some(over) {
+      <FallingCoins land={outlook.land} over={over}/>
     }
   </svg>
 }

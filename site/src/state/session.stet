@@ -1,20 +1,36 @@
 // The game that's being played, and the pacing of its turns.
 import storage
+import ../rules/game { Game, Turn }
 import ../rules/record { Record }
 import ../rules/valley { Plot }
 import ./draft
 
-live saved = storage.slot("shadow-tax", Record {}, on.outside_change: drop_unfinished_turn())
+live saved = storage.slot("shadow-tax", Record {}, on.outside_change: interrupt())
+
+// A turn is saved at once, but it's shown in stages. The fields change hands, the coins fall, and
+// only then does the page catch up with the new letters, the purses and the kingdom.
+pub data Playback { before: Game, turn: Turn, is_paying: Bool = false }
+
+pub var playback: Playback? = none
 
 // As much of the rival's word as it has spelled out so far.
 pub var rival_fields: List<Plot> = []
 
 pub live record = @saved.value
 pub live rival = @record.rival
-pub live game = @record.replay()
-pub live outlook = @game.outlook()
-pub live is_players_turn = not @game.is_over() and @game.mover() == :player
-pub live is_rivals_turn = not @game.is_over() and @game.mover() == :rival
+live latest = @record.replay()
+
+pub live game = @playback?.before else @latest
+
+pub live outlook = {
+  var shown = @game.outlook()
+  if @playback is some(playback) { shown.land.grant(playback.turn.fields, playback.turn.family) }
+  shown
+}
+
+live awaits_move = @playback is none and not @game.is_over()
+pub live is_players_turn = @awaits_move and @game.mover() == :player
+pub live is_rivals_turn = @awaits_move and @game.mover() == :rival
 
 // The player passes if there are no fields.
 pub fn play(fields: [Plot]) {
@@ -22,12 +38,26 @@ pub fn play(fields: [Plot]) {
 }
 
 fn take_turn(fields: [Plot]) {
-  seen = @record
-  _ = @saved.change(it => it.add_move(fields, seen))
-  drop_unfinished_turn()
+  (seen, before) = (@record, @latest)
+  is_played = @saved.change(it => it.add_move(fields, seen))
+  interrupt()
+  if is_played and @latest.turns.last() is some(turn) { play_back(Playback { before, turn }) }
 }
 
-fn drop_unfinished_turn() {
+action play_back(first_stage: Playback) {
+  restart if running
+
+  @playback = first_stage
+  await sleep(350ms)
+  @playback = Playback { ..first_stage, is_paying: true }
+  await sleep(1100ms)
+  @playback = none
+}
+
+// Drops whatever was under way, since the game has changed.
+fn interrupt() {
+  play_back.stop()
+  @playback = none
   @rival_fields = []
   draft.clear()
 }
@@ -36,13 +66,14 @@ task play_for_rival {
   run while @is_rivals_turn
   restart on @record
 
+  // The kingdom takes this long to drift to its next place.
   await sleep(1s)
-  choice = @rival.choose(@game.outlook())
+  choice = @rival.choose(@outlook)
   for field in choice {
     @rival_fields.push(field)
-    await sleep(200ms)
+    await sleep(180ms)
   }
 
-  await sleep(500ms)
+  await sleep(450ms)
   take_turn(choice)
 }
