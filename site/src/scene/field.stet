@@ -1,9 +1,11 @@
 // A field's letter, and the coins that the forecast says it will pay.
 import ../rules/outlook { Outlook }
 import ../rules/valley { Plot }
+import ../state/draft
+import ./dragging
 import ./layout
 
-pub view Field(field: Plot, outlook: Outlook, is_chosen: Bool, on.tap) {
+pub view Field(field: Plot, outlook: Outlook, is_chosen: Bool) {
   letter = outlook.land.spell([field]).upper_ascii()
   coins = outlook.coins_due(field)
 
@@ -16,8 +18,10 @@ pub view Field(field: Plot, outlook: Outlook, is_chosen: Bool, on.tap) {
     aria-label={describe(field, outlook)}
     aria-pressed={is_chosen}
     tabindex="-1"
-    on.click={on.tap()}
-    on.keydown.space.prevent={on.tap()}
+    on.pointerdown={dragging.press_on(field, event)}
+    on.pointermove={}
+    on.click={dragging.click_on(field)}
+    on.keydown.space.prevent={draft.tap(field)}
   >
     <path class="outline" d={layout.hexagon}/>
     // The key makes a replanted letter a new element, which sprouts.

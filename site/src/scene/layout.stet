@@ -33,6 +33,11 @@ pub fn center(plot: Plot) -> Point {
   middle.plus(offset(spot.column, spot.row))
 }
 
+// This is none near a plot's edge, so that a drag can cut a corner without picking up a letter.
+pub fn plot_near(point: Point) -> Plot? {
+  plots.first_where(plot => (center(plot).x - point.x).hypot(center(plot).y - point.y) < 30.0)
+}
+
 fn offset(columns: Int, rows: Int) -> Point {
   Point { x: F64(columns) * half_width, y: F64(rows) * half_height * 1.5 }
 }

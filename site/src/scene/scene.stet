@@ -12,6 +12,7 @@ import ./layout
 import ./tax { FallingCoins }
 import ../rules/land { is_field }
 import ../rules/valley { plots }
+import ./dragging
 
 pub view Scene() {
   outlook = session.outlook
@@ -22,6 +23,9 @@ pub view Scene() {
     viewBox="0 0 {layout.width} {layout.height}"
     role="group"
     aria-label="The valley"
+    on.pointermove={dragging.follow(event)}
+    on.pointerup={dragging.release()}
+    on.pointercancel={dragging.release()}
   >
     <g class="scenery" aria-hidden="true">
       <Backdrop/>
@@ -34,12 +38,7 @@ pub view Scene() {
       <Trail fields={chosen} family={outlook.mover} is_word={draft.can_claim}/>
     </g>
     for field in plots.filter(is_field) {
-      <Field
-        field={field}
-        outlook={outlook}
-        is_chosen={chosen.has(field)}
-        on.tap={draft.tap(field)}
-      />
+      <Field field={field} outlook={outlook} is_chosen={chosen.has(field)}/>
     }
     if (session.playback?.is_paying else false) and outlook.forecast.first() is some(over) {
       <FallingCoins land={outlook.land} over={over}/>

@@ -18,6 +18,15 @@ pub fn tap(field: Plot) {
   if session.is_players_turn { @fields = tracing.after_tap(@fields, field) }
 }
 
+// A drag carries on from the last letter, and begins a new word from anywhere else.
+pub fn drag_from(field: Plot) {
+  if session.is_players_turn and @fields.last() != field { @fields = [field] }
+}
+
+pub fn drag_to(field: Plot) {
+  if session.is_players_turn { @fields = tracing.ending_at(@fields, field) }
+}
+
 pub fn clear() { @fields = [] }
 
 pub fn claim_fields() {

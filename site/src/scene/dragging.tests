@@ -1,0 +1,54 @@
+import test_tabs { BrowserTab, css, open_blank_tab }
+import ../helpers { click_fields, field, first_game, word }
+
+with test_tabs
+
+fn move_over(tab: BrowserTab, plots: [Int]) {
+  for plot in plots { tab.hover(field(plot)) }
+}
+
+test "a drag spells a word, goes back along it, and ends when it's let go" {
+  tab = first_game()
+  tab.resize(1200, 700)
+  move_over(tab, [28])
+  tab.pointer_down()
+  move_over(tab, [19, 20, 21, 20, 13])
+  tab.pointer_up()
+  move_over(tab, [12])
+  expect word(tab) == "TEET"
+  click_fields(tab, [14])
+  expect word(tab) == "TEETH"
+}
+
+test "a drag carries on from a tapped word, and skips the farmhouse" {
+  tab = first_game()
+  tab.resize(1200, 700)
+  click_fields(tab, [20, 19])
+  tab.pointer_down()
+  move_over(tab, [18])
+  tab.point_at(css("#valley"), 49.0, 435.0)
+  tab.pointer_up()
+  expect word(tab) == "EES"
+}
+
+test "a drag from anywhere but the last letter begins a new word" {
+  tab = first_game()
+  tab.resize(1200, 700)
+  click_fields(tab, [28, 19, 20])
+  move_over(tab, [12])
+  tab.pointer_down()
+  move_over(tab, [20, 13])
+  tab.pointer_up()
+  expect word(tab) == "WET"
+}
+
+test "a touch that's interrupted keeps its letters, and the next tap still counts" {
+  tab = open_blank_tab()
+  tab.add_touch_screen()
+  tab.visit("/")
+  tab.finger_down(field(28), 30.0, 30.0)
+  for plot in [19, 20] { tab.finger_move(field(plot), 30.0, 30.0) }
+  tab.cancel_touch()
+  tab.tap(field(13))
+  expect word(tab) == "TEET"
+}
