@@ -31,6 +31,10 @@ pub fn click_fields(tab: BrowserTab, plots: [Int]) {
   for plot in plots { tab.click(field(plot)) }
 }
 
+pub fn type_word(tab: BrowserTab, letters: Str) {
+  for letter in letters.chars { tab.press("{letter}") }
+}
+
 // The plots whose fields match the rest of a selector.
 pub fn fields_with(tab: BrowserTab, selector: Str) -> List<Int> {
   List.filled_by(61, plot => plot).filter(plot => tab.count(css("#field-{plot}{selector}")) > 0)

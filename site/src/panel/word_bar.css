@@ -11,6 +11,7 @@
 
 .slot { background: #efe5cb }
 .tile { font: 700 1.45rem var(--font-heading); color: #fff; background: var(--family); animation: pop 0.15s }
+.stray { color: var(--faded-ink); background: #e4d7b8 }
 
 .advice { min-height: 2.7em; margin: 0; font-size: 0.92rem; line-height: 1.35; text-align: center; text-wrap: balance }
 

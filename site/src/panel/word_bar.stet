@@ -5,12 +5,15 @@ import ../state/draft
 import ../state/session
 
 pub view WordBar() {
-  fields = if session.is_players_turn { draft.fields } else { session.rival_fields }
-  word = (session.playback?.turn.word else session.outlook.land.spell(fields)).upper_ascii()
+  word = shown_word().upper_ascii()
 
   <section class="word-bar {session.outlook.mover.name}" aria-label="This turn">
     <div class="word" aria-hidden="true">
-      for i, letter in word.bytes key i { <span class="tile">"{Char(letter)}"</span> }
+      for i, letter in word.bytes key i {
+        <span class="tile" class.stray={session.is_players_turn and i >= draft.fields.size}>
+          "{Char(letter)}"
+        </span>
+      }
       for slot in word.size..3 { <span class="slot"></span> }
     </div>
     <p class="advice" role="status">{advice(word)}</p>
@@ -23,16 +26,26 @@ pub view WordBar() {
       >
         "Claim"
       </button>
-      <button disabled={draft.fields.is_empty()} on.click={draft.clear()}>"Clear"</button>
+      <button disabled={draft.letters.is_empty()} on.click={draft.clear()}>"Clear"</button>
       <button disabled={not session.is_players_turn} on.click={session.play([])}>"Pass"</button>
     </div>
   </section>
 }
 
+fn shown_word() -> Text {
+  if session.playback is some(playback) { return playback.turn.word }
+  if session.is_players_turn {
+    draft.letters
+  } else {
+    session.outlook.land.spell(session.rival_fields)
+  }
+}
+
 fn advice(word: Str) -> Text {
   if session.playback is some(playback) { return report(playback.turn) }
   if session.is_rivals_turn { return "{session.rival.title} is looking over the fields…" }
-  if session.is_players_turn and draft.fields.is_empty() { return prompt() }
+  if session.is_players_turn and draft.letters.is_empty() { return prompt() }
+  if not draft.is_on_the_land { return "No chain of touching fields spells {word}." }
   if draft.refusal is some(refusal) { return explain(refusal, word) }
   appraise(session.outlook.worth(draft.fields), word)
 }

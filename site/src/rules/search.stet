@@ -29,7 +29,7 @@ fn word_chains(land: Land, vocabulary: Vocabulary) -> List<List<Plot>> {
 }
 
 // The chains that go one field further than this one.
-fn extensions(chain: [Plot]) -> List<List<Plot>> {
+pub fn extensions(chain: [Plot]) -> List<List<Plot>> {
   nearby = if chain.last() is some(last) { valley.neighbors(last) } else { plots[..] }
   nearby.filter(next => can_extend(chain, next)).map(next => chain + [next])
 }

@@ -1,5 +1,7 @@
-// How a tap or a drag changes the chain of fields that the player is spelling with.
+// How a tap, a drag or a key changes the chain of fields that the player is spelling with.
 import ./land { can_extend, is_chain, is_field }
+import ./outlook { Outlook }
+import ./search
 import ./valley { Plot }
 
 // A tap on the last field takes it back. Any other field becomes the end of the chain.
@@ -15,4 +17,24 @@ pub fn ending_at(chain: [Plot], field: Plot) -> List<Plot> {
 
   if chain.find(field) is some(at) { return chain[..at + 1] }
   if can_extend(chain, field) { chain + [field] } else { [field] }
+}
+
+// Carries a chain on through as many of these letters as it can. If there are several ways, this
+// takes one that can be claimed, and then the one that's worth most.
+pub fn after_typing(outlook: Outlook, chain: [Plot], letters: Str) -> List<Plot> {
+  var ways: List<List<Plot>> = [chain]
+  for letter in letters.chars {
+    longer = ways.flat_map(way => search.extensions(way))
+    matching = longer.filter(way => outlook.land.letters[way[way.size - 1]] == letter)
+    if matching.is_empty() { break }
+    ways = matching
+  }
+
+  ways.max_by(way => merit(outlook, way)) else panic("there's always at least one way")
+}
+
+fn merit(outlook: Outlook, chain: [Plot]) -> (Bool, Bool, Int) {
+  worth = outlook.worth(chain)
+  connects = outlook.land.connects(chain, outlook.mover)
+  (outlook.refusal(chain) is none, connects, worth.gained + worth.taken)
 }

@@ -1,7 +1,19 @@
+import ./game { Game }
+
 test "a tap adds a field, takes one back, goes back to one or starts again" {
   expect after_tap([], 28) == [28]
   expect after_tap([28, 29], 30) == [28, 29, 30]
   expect after_tap([28, 29, 30], 30) == [28, 29]
   expect after_tap([28, 29, 30], 28) == [28]
   expect after_tap([28, 29, 30], 0) == [0]
+}
+
+// helpers.tests has a map of this valley.
+test "typing takes the richest way to spell a word, unless its start was picked by hand" {
+  outlook = Game(16).outlook()
+  expect after_typing(outlook, [], "wed") == [12, 19, 27]
+  expect after_typing(outlook, [], "ten") == [13, 7, 8]
+  expect after_typing(outlook, [], "wet")[1] == 20
+  expect after_typing(outlook, [12, 19], "t") == [12, 19, 28]
+  expect after_typing(outlook, [], "weqt").size == 2
 }

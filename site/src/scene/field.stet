@@ -1,7 +1,7 @@
 // A field's letter, and the coins that the forecast says it will pay.
 import ../rules/outlook { Outlook }
 import ../rules/valley { Plot }
-import ../state/draft
+import ../state/keyboard
 import ./dragging
 import ./layout
 
@@ -17,11 +17,11 @@ pub view Field(field: Plot, outlook: Outlook, is_chosen: Bool) {
     role="button"
     aria-label={describe(field, outlook)}
     aria-pressed={is_chosen}
-    tabindex="-1"
+    tabindex={if field == keyboard.cursor { 0 } else { -1 }}
     on.pointerdown={dragging.press_on(field, event)}
     on.pointermove={}
     on.click={dragging.click_on(field)}
-    on.keydown.space.prevent={draft.tap(field)}
+    on.keydown={keyboard.press_on_field(field, event)}
   >
     <path class="outline" d={layout.hexagon}/>
     // The key makes a replanted letter a new element, which sprouts.

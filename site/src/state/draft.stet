@@ -1,12 +1,20 @@
 // The word that the player is spelling.
 import ../rules/tracing
 import ../rules/valley { Plot }
+import ../rules/words
 import ./session
 
-pub var fields: List<Plot> = []
+// A word is the fields that were picked by hand, and then any letters that were typed. The fields
+// for those are chosen afresh at each key, since a later letter can settle which were meant.
+var picked: List<Plot> = []
+var typed = ""
+
+pub live fields = tracing.after_typing(session.outlook, @picked, @typed)
+pub live letters = session.outlook.land.spell(@picked) + @typed
+pub live is_on_the_land = @fields.size == @letters.size
 
 pub live refusal = session.outlook.refusal(@fields)
-pub live can_claim = session.is_players_turn and @refusal is none
+pub live can_claim = session.is_players_turn and @is_on_the_land and @refusal is none
 
 pub live land_if_claimed = {
   var land = session.outlook.land
@@ -14,20 +22,33 @@ pub live land_if_claimed = {
   land
 }
 
-pub fn tap(field: Plot) {
-  if session.is_players_turn { @fields = tracing.after_tap(@fields, field) }
+fn pick(take chain: List<Plot>) {
+  if not session.is_players_turn or chain.size > words.longest { return }
+  @picked = chain
+  @typed = ""
 }
+
+pub fn tap(field: Plot) { pick(tracing.after_tap(@fields, field)) }
 
 // A drag carries on from the last letter, and begins a new word from anywhere else.
 pub fn drag_from(field: Plot) {
-  if session.is_players_turn and @fields.last() != field { @fields = [field] }
+  if @fields.last() != field { pick([field]) }
 }
 
-pub fn drag_to(field: Plot) {
-  if session.is_players_turn { @fields = tracing.ending_at(@fields, field) }
+pub fn drag_to(field: Plot) { pick(tracing.ending_at(@fields, field)) }
+
+pub fn type_letter(letter: Str) {
+  if session.is_players_turn and @letters.size < words.longest { @typed += letter }
 }
 
-pub fn clear() { @fields = [] }
+pub fn take_back_letter() {
+  if @typed.is_empty() { _ = @picked.pop() } else { @typed.truncate(@typed.size - 1) }
+}
+
+pub fn clear() {
+  @picked = []
+  @typed = ""
+}
 
 pub fn claim_fields() {
   if @can_claim { session.play(@fields) }

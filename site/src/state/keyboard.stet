@@ -1,0 +1,65 @@
+// What the keys do.
+import widgets/shortcuts { Command }
+import ../rules/land { is_field }
+import ../rules/valley { Direction, Plot }
+import ./draft
+
+pub type Shortcut = take_back | clear
+
+pub const commands = [
+  Command { id: Shortcut.take_back, label: "Take back a letter", keys: "backspace" },
+  Command { id: Shortcut.clear, label: "Clear the word", keys: "escape" },
+]
+
+var listener = shortcuts.Listener()
+
+// The one field that Tab stops at. The arrow keys lead to the others.
+pub var cursor: Plot = valley.middle
+
+pub fn press(event: KeyEvent) {
+  match @listener.press(event, commands) {
+    some(:take_back) => draft.take_back_letter()
+    some(:clear) => draft.clear()
+    none => type_if_letter(event)
+  }
+}
+
+fn type_if_letter(event: KeyEvent) {
+  letter = event.key.lower_ascii()
+  if event.ctrl or event.meta or event.alt or letter.bytes is not ['a'..='z'] { return }
+  event.prevent_default()
+  draft.type_letter(letter)
+
+  // Enter should now claim the word, even if Pass was the last button to be pressed.
+  Window.focus("claim")
+}
+
+pub fn press_on_field(field: Plot, event: KeyEvent) {
+  if event.ctrl or event.meta or event.alt { return }
+
+  // No field is straight above another, so going up or down zigzags.
+  (up, down) = if valley.spot(field).row % 2 == 0 {
+    ([Direction.northeast, :northwest], [Direction.southeast, :southwest])
+  } else {
+    ([Direction.northwest, :northeast], [Direction.southwest, :southeast])
+  }
+
+  match event.key {
+    " " => draft.tap(field)
+    "Enter" => draft.claim_fields()
+    "ArrowLeft" => move_cursor(field, [:west])
+    "ArrowRight" => move_cursor(field, [:east])
+    "ArrowUp" => move_cursor(field, up)
+    "ArrowDown" => move_cursor(field, down)
+    else => return
+  }
+
+  event.prevent_default()
+}
+
+// Goes in the first of these directions that has a field.
+fn move_cursor(from: Plot, directions: [Direction]) {
+  @cursor =
+    directions.filter_map(direction => valley.step(from, direction)).first_where(is_field) else from
+  Window.focus("field-{@cursor}")
+}

@@ -1,0 +1,58 @@
+import test_tabs { css, wait }
+import ../helpers {
+  advice, click_fields, field, fields_with, first_game, purses, type_word, wait_for_turn, word,
+}
+
+with test_tabs
+
+test "a typed word is found on the land, and Enter claims it" {
+  tab = first_game()
+  tab.focus("Pass")
+  type_word(tab, "teeth")
+  expect fields_with(tab, "[aria-pressed=true]") == [13, 14, 19, 20, 28]
+  tab.press("enter")
+  wait_for_turn(tab, 2)
+  expect purses(tab) == ["2", "0"]
+}
+
+test "a letter that isn't there stops the word from being claimed, until it's taken back" {
+  tab = first_game()
+  type_word(tab, "weedy")
+  expect word(tab) == "WEEDY" and tab.texts(css(".tile.stray")) == ["Y"]
+  expect advice(tab) == "No chain of touching fields spells WEEDY."
+  tab.press("enter")
+  wait(5s)
+  tab.press("backspace")
+  expect advice(tab) == "WEED adds 7 coins to your forecast."
+  tab.press("escape")
+  expect word(tab) == ""
+}
+
+test "the browser's shortcuts, and keys in the rival's turn, spell nothing" {
+  tab = first_game()
+  tab.press("ctrl+f")
+  expect word(tab) == ""
+  tab.click("Pass")
+  type_word(tab, "see")
+  wait_for_turn(tab, 3)
+  expect word(tab) == ""
+}
+
+test "the arrow keys and Space pick fields, and stop short of a farmhouse" {
+  tab = first_game()
+  tab.focus(field(30))
+  for key in ["left", "left", "left", "left", "space", "up", "space", "right", "space"] {
+    tab.press(key)
+  }
+
+  expect fields_with(tab, "[aria-pressed=true]") == [19, 20, 27]
+  tab.press("down")
+  expect tab.is_focused(field(28))
+}
+
+test "a word stops at eight letters" {
+  tab = first_game()
+  click_fields(tab, [18, 19, 20, 21, 22, 23, 24, 25, 33])
+  type_word(tab, "m")
+  expect word(tab) == "SEEFGDEA"
+}
