@@ -1,4 +1,6 @@
 import site
+import widgets/toasts
+import widgets/tooltips
 import ./panel/forecast { Forecast }
 import ./panel/purses { Purses }
 import ./panel/word_bar { WordBar }
@@ -16,5 +18,7 @@ view Page() {
       <WordBar/>
       <Forecast/>
     </div>
+    <toasts.ToastList/>
+    <tooltips.Tooltips/>
   </main>
 }

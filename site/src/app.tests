@@ -91,3 +91,20 @@ test "the rival's shaded fields have padlocks, and its others can be taken" {
   click_fields(tab, [6, 7, 1])
   expect advice(tab) == "KEN adds 6 coins to your forecast, and takes 3 from Pip’s."
 }
+
+test "there are three hints, and seeing one again is free" {
+  set_time_limit(120s)
+  tab = first_game()
+  for used in 0..3 {
+    tab.click("Hint ({3 - used})")
+    hinted = word(tab)
+    tab.click("Clear")
+    tab.click("Hint ({2 - used})")
+    expect word(tab) == hinted
+    tab.press("enter")
+    wait_for_turn(tab, 3 + 2 * used)
+  }
+
+  tab.reload()
+  expect tab.is_disabled("Hint (0)")
+}

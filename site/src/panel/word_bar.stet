@@ -27,7 +27,20 @@ pub view WordBar() {
         "Claim"
       </button>
       <button disabled={draft.letters.is_empty()} on.click={draft.clear()}>"Clear"</button>
-      <button disabled={not session.is_players_turn} on.click={session.play([])}>"Pass"</button>
+      <button
+        disabled={not session.allows_hint}
+        data-tip="Spell out a good word"
+        on.click={draft.take_hint()}
+      >
+        "Hint ({session.record.hints_left()})"
+      </button>
+      <button
+        disabled={not session.is_players_turn}
+        data-tip="Claim nothing, but still collect your tax"
+        on.click={session.play([])}
+      >
+        "Pass"
+      </button>
     </div>
   </section>
 }

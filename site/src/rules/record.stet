@@ -6,6 +6,7 @@ import ./rival { Rival }
 import ./valley { Plot }
 
 pub const valley_count = 99_999
+const hints_per_game = 3
 
 pub type ValleyNumber = Int where 1 <= it <= valley_count, "Choose a valley from 1 to 99999."
 
@@ -16,6 +17,7 @@ pub data Record {
   valley_number: ValleyNumber = first_valley,
   rival: Rival = :pip,
   moves: List<List<Plot>> = [],
+  hinted_turns: List<Int> = [],
 }
 
 pub Record is Json
@@ -41,4 +43,13 @@ pub fn Record.add_move(edit self, fields: [Plot], seen: Record) -> Bool {
   game.play(fields) catch _ { return false }
   @moves = game.turns.map(turn => turn.fields)
   true
+}
+
+pub fn Record.hints_left(self) -> Int { max(0, hints_per_game - @hinted_turns.size) }
+
+// It costs nothing to see the same turn's hint again.
+pub fn Record.allows_hint(self, turn: Int) -> Bool { @hints_left() > 0 or @hinted_turns.has(turn) }
+
+pub fn Record.spend_hint(edit self, turn: Int) {
+  if not @hinted_turns.has(turn) { @hinted_turns.push(turn) }
 }

@@ -29,11 +29,15 @@ pub fn Rival.choose(self, outlook: Outlook) -> List<Plot> {
   best_word(heeded, known)
 }
 
-// A word to suggest to the player. It has no fields if there's no everyday word to play.
+// A word to suggest to the player. It's an everyday one if possible, and empty if there's none.
 pub fn hint(outlook: Outlook) -> List<Plot> {
   claim result.is_empty() or outlook.refusal(result) is none
 
-  best_word(outlook, search.legal_words(outlook, :everyday))
+  everyday = search.legal_words(outlook, :everyday)
+  best_word(
+    outlook,
+    if everyday.is_empty() { search.legal_words(outlook, :full) } else { everyday },
+  )
 }
 
 // Of two words that are worth as much, the better one gets nearer to the kingdom, or else is

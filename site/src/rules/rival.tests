@@ -1,5 +1,6 @@
 import ./game { Outcome }
 import ./land { Land }
+import ./tracing
 
 // The rival can reach just two words: OAK to the north, and FIG to the south. ELM is too far west.
 fn orchard(forecast: [Plot]) -> Outlook {
@@ -71,5 +72,19 @@ test "each rival usually beats the one before, though it moves second" {
 
 test "the player has an everyday word to open with" {
   set_time_limit(120s)
-  expect not hint(Game(each(1..=200)).outlook()).is_empty()
+  expect not search.legal_words(Game(each(1..=200)).outlook(), :everyday).is_empty()
+}
+
+const everyday_words: Str = embed "words/everyday.txt"
+
+test "the search finds just the words that could be typed and claimed" {
+  set_time_limit(120s)
+  var game = Game(each(1..=3))
+  for _ in 0..7 { game.play(Rival.maud.choose(game.outlook())) }
+  outlook = game.outlook()
+  found = Set.of(search.legal_words(outlook, :everyday).map(fields => outlook.land.spell(fields)))
+  for word in everyday_words.words() {
+    typed = tracing.after_typing(outlook, [], word)
+    expect found.has(word) == (typed.size == word.size and outlook.refusal(typed) is none)
+  }
 }

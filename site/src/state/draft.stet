@@ -1,4 +1,6 @@
 // The word that the player is spelling.
+import widgets/toasts
+import ../rules/rival
 import ../rules/tracing
 import ../rules/valley { Plot }
 import ../rules/words
@@ -43,6 +45,18 @@ pub fn type_letter(letter: Str) {
 
 pub fn take_back_letter() {
   if @typed.is_empty() { _ = @picked.pop() } else { @typed.truncate(@typed.size - 1) }
+}
+
+pub fn take_hint() {
+  if not session.allows_hint { return }
+  hint = rival.hint(session.outlook)
+  if hint.is_empty() {
+    return toasts.show("There’s no word that you can claim, so you’ll have to pass.")
+  }
+
+  session.spend_hint()
+  pick(hint)
+  Window.focus("claim")
 }
 
 pub fn clear() {

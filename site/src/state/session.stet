@@ -31,6 +31,12 @@ pub live outlook = {
 live awaits_move = @playback is none and not @game.is_over()
 pub live is_players_turn = @awaits_move and @game.mover() == :player
 pub live is_rivals_turn = @awaits_move and @game.mover() == :rival
+pub live allows_hint = @is_players_turn and @record.allows_hint(@game.turns.size)
+
+pub fn spend_hint() {
+  turn = @game.turns.size
+  @saved.change(it => it.spend_hint(turn))
+}
 
 // The player passes if there are no fields.
 pub fn play(fields: [Plot]) {

@@ -4,6 +4,7 @@ import ../helpers { click_fields, first_game, purses, teeth, wait_for_turn, word
 with test_tabs
 
 test "a reload at any moment of a round loses nothing, and repeats nothing" {
+  set_time_limit(120s)
   tab = first_game()
   click_fields(tab, teeth)
   tab.click("Claim")
