@@ -2,6 +2,7 @@ import site
 import widgets/toasts
 import widgets/tooltips
 import ./panel/forecast { Forecast }
+import ./panel/ledger { Ledger }
 import ./panel/purses { Purses }
 import ./panel/word_bar { WordBar }
 import ./scene/scene { Scene }
@@ -17,6 +18,7 @@ view Page() {
       <Purses/>
       <WordBar/>
       <Forecast/>
+      <Ledger/>
     </div>
     <toasts.ToastList/>
     <tooltips.Tooltips/>

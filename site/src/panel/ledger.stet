@@ -1,0 +1,41 @@
+// Every turn so far, with the latest first.
+import fields { Fields }
+import extra/data_table { column }
+import ../rules/game { Turn }
+import ../rules/land { Family }
+import ../state/session
+
+data Entry { number: Int, family: Family, word: Text, yours: Int, theirs: Int }
+Entry is Fields
+
+fn entry(number: Int, turn: Turn) -> Entry {
+  word = if turn.fields.is_empty() { "passed" } else { turn.word.upper_ascii() }
+  Entry { number, family: turn.family, word, yours: turn.tax.player, theirs: turn.tax.rival }
+}
+
+pub view Ledger() {
+  live entries =
+    List.filled_by(session.game.turns.size, i => entry(i + 1, session.game.turns[i])).reversed()
+  live columns = [
+    column("number", "Turn", sortable: false),
+    column("word", "Word", sortable: false),
+    column("yours", "You", sortable: false, numeric: true),
+    column("theirs", session.rival.title, sortable: false, numeric: true),
+  ]
+
+  // A whole game fits on the table's first page.
+  live table = data_table.table(@entries, row => "{row.number}", @columns)
+
+  <section class="ledger" aria-labelledby="ledger-title">
+    <h2 id="ledger-title">"Ledger " <small>"valley {session.record.valley_number}"</small></h2>
+    <data_table.Table table={@table} label="Ledger" empty="No tax has been paid yet." cards={false}>
+      view cell(row, field) {
+        if field == "word" {
+          <b class={row.family.name}>{row.word}</b>
+        } else {
+          {@table.cell_text(row, field)}
+        }
+      }
+    </data_table.Table>
+  </section>
+}
