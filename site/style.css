@@ -39,3 +39,6 @@
 }
 
 .panel h2 small { font: 400 0.78rem var(--font-sans); letter-spacing: 0; color: var(--faded-ink) }
+
+dialog { color: var(--ink); background: var(--parchment) }
+dialog h2 { font-size: 1.6rem; color: var(--royal) }

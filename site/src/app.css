@@ -12,7 +12,6 @@ main {
   background: linear-gradient(var(--sky), var(--horizon) 26%, var(--horizon) 55%, var(--meadow) 55%);
 }
 
-header { position: absolute; top: 1rem; left: 1.25rem }
 .stage { align-self: center }
 
 .panel {

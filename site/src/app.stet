@@ -1,6 +1,8 @@
 import site
 import widgets/toasts
 import widgets/tooltips
+import ./dialogs/dialogs { Dialogs }
+import ./masthead { Masthead }
 import ./panel/forecast { Forecast }
 import ./panel/ledger { Ledger }
 import ./panel/purses { Purses }
@@ -12,14 +14,15 @@ const config = site.Config { base: "./" }
 
 view Page() {
   <main class="light" on.keydown={keyboard.press(event)}>
-    <header><h1>"The Shadow Tax"</h1></header>
     <div class="stage"><Scene/></div>
     <div class="panel">
+      <Masthead/>
       <Purses/>
       <WordBar/>
       <Forecast/>
       <Ledger/>
     </div>
+    <Dialogs/>
     <toasts.ToastList/>
     <tooltips.Tooltips/>
   </main>

@@ -1,7 +1,8 @@
 // The game that's being played, and the pacing of its turns.
 import storage
 import ../rules/game { Game, Turn }
-import ../rules/record { Record }
+import ../rules/record { Record, ValleyNumber }
+import ../rules/rival { Rival }
 import ../rules/valley { Plot }
 import ./draft
 
@@ -32,6 +33,11 @@ live awaits_move = @playback is none and not @game.is_over()
 pub live is_players_turn = @awaits_move and @game.mover() == :player
 pub live is_rivals_turn = @awaits_move and @game.mover() == :rival
 pub live allows_hint = @is_players_turn and @record.allows_hint(@game.turns.size)
+
+pub fn start(against: Rival, valley_number: ValleyNumber) {
+  @saved.set(Record { valley_number, rival: against })
+  interrupt()
+}
 
 pub fn spend_hint() {
   turn = @game.turns.size

@@ -1,0 +1,60 @@
+// Asks for a rival and a valley.
+import widgets/dialog { Dialog }
+import ../rules/record { ValleyNumber, valley_count }
+import ../rules/rival { Rival }
+import ../state/session
+import ./dialogs
+import ./portrait { Portrait }
+
+pub view NewGame() {
+  var chosen = session.rival
+  var valley_number: ValleyNumber? = none
+
+  fn start() {
+    session.start(@chosen, @valley_number else (1 + Random.below(valley_count)))
+    dialogs.close()
+  }
+
+  <Dialog aria-labelledby="new-game-title" on.close={dialogs.close()}>
+    <form on.submit={start()}>
+      <h2 id="new-game-title">"Who farms next door?"</h2>
+      <div class="rivals" role="radiogroup" aria-labelledby="new-game-title">
+        for rival in Rival.all {
+          <label>
+            <input
+              type="radio"
+              name="rival"
+              aria-label={rival.title}
+              checked={@chosen == rival}
+              on.change={@chosen = rival}
+            />
+            <Portrait rival={rival}/>
+            <span>
+              <b>{rival.title}</b>
+              <small>{reputation(rival)}</small>
+            </span>
+          </label>
+        }
+      </div>
+      <label>
+        "Valley number"
+        <input inputmode="numeric" placeholder="Any" value={edit @valley_number}/>
+        <small>"A friend who enters the same number gets the same fields and route."</small>
+      </label>
+      if not session.game.turns.is_empty() and not session.game.is_over() {
+        <p class="warning">"Starting will end the game that you’re playing."</p>
+      }
+      <footer>
+        <button type="button" on.click={dialogs.close()}>"Cancel"</button>
+        <button class="primary">"Start"</button>
+      </footer>
+    </form>
+  </Dialog>
+}
+
+table reputation(rival: Rival) -> Str {
+  :pip    => "Easy. Chases the shadow, and never reads the forecast."
+  :maud   => "Fair. Likes short words, and looks one turn ahead."
+  :silas  => "Hard. Spells up to six letters, and looks two turns ahead."
+  :granny => "Merciless. Knows every word, and reads the whole forecast."
+}

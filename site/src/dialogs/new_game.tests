@@ -1,0 +1,42 @@
+import test_tabs { BrowserTab, css, wait }
+import ../helpers { click_fields, first_game, purses, seventh_turn, teeth, type_word, word }
+
+with test_tabs
+
+fn start(tab: BrowserTab, rival: Str, valley_number: Str) {
+  tab.click("New game")
+  tab.click(rival)
+  tab.type(css("input[inputmode]"), valley_number)
+  tab.click("Start")
+}
+
+test "a valley number gives the same letters each time, and a blank one gives others" {
+  tab = first_game()
+  letters = tab.texts(css(".letter"))
+  start(tab, "Silas", "")
+  expect tab.texts(css(".letter")) != letters and tab.texts(css(".purse .name")) == ["You", "Silas"]
+  start(tab, "Maud", "16")
+  expect tab.texts(css(".letter")) == letters and tab.is_visible("valley 16")
+}
+
+test "a bad valley number, or Cancel, leaves the game alone" {
+  tab = seventh_turn()
+  start(tab, "Granny", each("0", "100000", "oak"))
+  expect tab.is_visible("Starting will end the game that you’re playing.")
+  type_word(tab, "e")
+  tab.click("Cancel")
+  expect purses(tab) == ["14", "2"] and tab.texts(css(".purse .name")) == ["You", "Pip"]
+  expect word(tab) == ""
+}
+
+test "nothing of an unfinished round leaks into a new game" {
+  set_time_limit(120s)
+  tab = first_game()
+  click_fields(tab, teeth)
+  tab.click("Claim")
+  wait(each(100ms, 1s, 2s, 2800ms, 4s))
+  start(tab, "Pip", "16")
+  wait(10s)
+  expect tab.is_visible("Turn 1 of 24") and purses(tab) == ["0", "0"] and word(tab) == ""
+  expect tab.count(css(".soil.wild")) == 53 and tab.is_enabled("Pass")
+}
