@@ -9,6 +9,7 @@ import ./panel/purses { Purses }
 import ./panel/word_bar { WordBar }
 import ./scene/scene { Scene }
 import ./state/keyboard
+import ./state/session
 
 const config = site.Config { base: "./" }
 
@@ -18,8 +19,12 @@ view Page() {
     <div class="panel">
       <Masthead/>
       <Purses/>
-      <WordBar/>
-      <Forecast/>
+      if session.game.is_over() {
+        <button class="primary" on.click={dialogs.open(:harvest)}>"See the result"</button>
+      } else {
+        <WordBar/>
+        <Forecast/>
+      }
       <Ledger/>
     </div>
     <Dialogs/>

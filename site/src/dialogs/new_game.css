@@ -16,3 +16,4 @@ form > * { margin: 0 }
 .rivals input { flex: none; margin: 0 }
 .rivals b { font: 700 1.1rem var(--font-heading) }
 .rivals small { display: block; color: var(--faded-ink) }
+.badge { margin-left: 0.5rem }

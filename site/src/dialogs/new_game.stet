@@ -31,6 +31,7 @@ pub view NewGame() {
             <Portrait rival={rival}/>
             <span>
               <b>{rival.title}</b>
+              if session.has_beaten(rival) { <span class="badge success">"Beaten"</span> }
               <small>{reputation(rival)}</small>
             </span>
           </label>

@@ -7,6 +7,7 @@ import ../rules/valley { Plot }
 import ./draft
 
 live saved = storage.slot("shadow-tax", Record {}, on.outside_change: interrupt())
+live beaten = storage.slot("shadow-tax-beaten", List<Rival>())
 
 // A turn is saved at once, but it's shown in stages. The fields change hands, the coins fall, and
 // only then does the page catch up with the new letters, the purses and the kingdom.
@@ -88,4 +89,13 @@ task play_for_rival {
 
   await sleep(450ms)
   take_turn(choice)
+}
+
+pub fn has_beaten(other: Rival) -> Bool { @beaten.value.has(other) }
+
+task remember_win {
+  run while @latest.outcome() is some(:won(:player))
+
+  loser = @rival
+  @beaten.change(it => if not it.has(loser) { it.push(loser) })
 }

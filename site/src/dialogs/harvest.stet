@@ -1,0 +1,35 @@
+// The end of a game.
+import widgets/dialog { Dialog }
+import ../state/session
+import ./dialogs
+import ./purse_chart { PurseChart }
+
+fn verdict() -> Text {
+  (yours, theirs) = (session.game.purses.player, session.game.purses.rival)
+  match session.game.outcome() {
+    some(:won(:player)) => "You win, {yours} to {theirs}!"
+    some(:won(:rival)) => "{session.rival.title} wins, {theirs} to {yours}."
+    some(:tied) => "It’s a tie, at {yours} each."
+    none => ""
+  }
+}
+
+pub view Harvest() {
+  own_words = session.game.turns.filter(turn => turn.family == :player).map(turn => turn.word)
+  longest = own_words.max_by(word => word.size) else ""
+
+  <Dialog aria-labelledby="verdict" on.close={dialogs.close()}>
+    <div class="harvest">
+      <hgroup>
+        <p>"The harvest is in for valley {session.record.valley_number}"</p>
+        <h2 id="verdict">{verdict()}</h2>
+      </hgroup>
+      <PurseChart turns={session.game.turns} rival_name={session.rival.title}/>
+      if not longest.is_empty() { <p>"Your longest word was {longest.upper_ascii()}."</p> }
+      <div class="choices">
+        <button on.click={dialogs.close()}>"See the fields"</button>
+        <button class="primary" autofocus on.click={dialogs.open(:new_game)}>"Play again"</button>
+      </div>
+    </div>
+  </Dialog>
+}

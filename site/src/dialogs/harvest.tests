@@ -1,0 +1,69 @@
+import json
+import test_tabs { BrowserTab, css, wait }
+import ../helpers { first_game, purses, type_word, word }
+import ../rules/game { Game }
+import ../rules/record { Record, ValleyNumber }
+import ../rules/rival { Rival }
+
+with test_tabs
+
+fn ledger_sum(tab: BrowserTab, column: Int) -> Int {
+  tab.texts(css(".ledger td:nth-child({column})"))
+    .sum(cell => cell.to_int() else panic("not a number"))
+}
+
+test "a whole game on the page ends as the same game does under the rules alone" {
+  set_time_limit(5m)
+  tab = first_game()
+  var game = Game(16), longest = ""
+  while not game.is_over() {
+    fields = Rival.silas.choose(game.outlook())
+    if fields.size > longest.size { longest = game.land.spell(fields).upper_ascii() }
+    for field in fields { tab.click(helpers.field(field)) }
+    tab.click("Claim")
+    wait(8s)
+    game.play(fields)
+    game.play(Rival.pip.choose(game.outlook()))
+    expect purses(tab) == ["{game.purses.player}", "{game.purses.rival}"]
+  }
+
+  expect tab.texts(css("#verdict")) == ["You win, {game.purses.player} to {game.purses.rival}!"]
+  expect tab.is_visible("Your longest word was {longest}.")
+  tab.click("See the fields")
+  expect tab.count(css(".ledger tbody tr")) == 24
+  expect ledger_sum(tab, 3) == game.purses.player and ledger_sum(tab, 4) == game.purses.rival
+  type_word(tab, "a")
+  expect word(tab) == ""
+  tab.click("See the result")
+  tab.click("Play again")
+  expect tab.texts(css(".rivals label:has(.badge) b")) == ["Pip"]
+  tab.click("Start")
+  expect purses(tab) == ["0", "0"]
+}
+
+fn after_only_passes(valley_number: ValleyNumber) -> BrowserTab {
+  tab = first_game()
+  tab.store(:local, "shadow-tax", json.encode(Record { valley_number, moves: List.filled(24, []) }))
+  tab
+}
+
+// The shadow crosses one of the player's first fields on turn 4. It crosses two, one and two of the
+// rival's on turns 14 to 16.
+test "a loss is announced and charted, and earns no badge" {
+  tab = after_only_passes(16)
+  expect tab.texts(css("#verdict")) == ["Pip wins, 5 to 1."]
+  expect tab.texts(css(".total")) == ["You 1", "Pip 5"]
+  yours = tab.attribute(css(".player .growth"), "d") else ""
+  theirs = tab.attribute(css(".rival .growth"), "d") else ""
+  expect yours.contains("L42 150L56 120") and yours.ends_with("L336 120")
+  expect theirs.contains("L182 150L196 90L210 60L224 0") and theirs.ends_with("L336 0")
+  tab.click("Play again")
+  expect tab.count(css(".badge")) == 0
+}
+
+test "equal purses are announced as a tie, until another tab starts a new game" {
+  tab = after_only_passes(2)
+  expect tab.texts(css("#verdict")) == ["It’s a tie, at 3 each."]
+  tab.store(:local, "shadow-tax", json.encode(Record {}))
+  expect tab.count(css("#verdict")) == 0
+}
