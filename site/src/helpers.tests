@@ -14,7 +14,11 @@ import test_tabs { BrowserTab, becomes_true, css, open_tab }
 
 pub const teeth = [28, 19, 20, 13, 14]
 
-pub fn first_game() -> BrowserTab { open_tab("/") }
+pub fn first_game() -> BrowserTab {
+  tab = open_tab("/")
+  tab.click("To the fields")
+  tab
+}
 
 // The player has claimed TEETH and passed twice, and Pip has claimed MUSE, KNEE and NEST. The
 // kingdom is over plot 30, and goes on to 21, 13, 7 and 8.

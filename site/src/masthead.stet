@@ -5,13 +5,11 @@ import ./dialogs/dialogs
 pub view Masthead() {
   <header>
     <h1>"The Shadow Tax"</h1>
-    <button
-      class="ghost icon"
-      aria-label="New game"
-      data-tip="New game"
-      on.click={dialogs.open(:new_game)}
-    >
-      <Icon name={icons.rotate_ccw}/>
-    </button>
+    <Tool label="How to play" on.click={dialogs.open(:help)}><Icon name={icons.book_open}/></Tool>
+    <Tool label="New game" on.click={dialogs.open(:new_game)}><Icon name={icons.rotate_ccw}/></Tool>
   </header>
+}
+
+view Tool(label: Str, children: view(), ...button) {
+  <button class="ghost icon" aria-label={label} data-tip={label} ...>children()</button>
 }

@@ -1,15 +1,25 @@
 // Which dialog is open, if any.
+import storage
 import ../state/session
 import ./harvest { Harvest }
+import ./help { Help }
 import ./new_game { NewGame }
 
-pub type Topic = new_game | harvest
+pub type Topic = help | new_game | harvest
 
 var topic: Topic? = none
+live knows_rules = storage.slot("shadow-tax-knows-rules", false)
 
 pub fn open(wanted: Topic) { @topic = wanted }
 
-pub fn close() { @topic = none }
+pub fn close() {
+  if @topic == Topic.help { @knows_rules.set(true) }
+  @topic = none
+}
+
+task welcome {
+  if not @knows_rules.value { open(:help) }
+}
 
 live is_harvest = session.game.is_over()
 
@@ -24,6 +34,7 @@ task announce_harvest {
 
 pub view Dialogs() {
   match @topic {
+    some(:help) => <Help/>
     some(:new_game) => <NewGame/>
     some(:harvest) => <Harvest/>
     none => {}

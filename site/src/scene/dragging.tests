@@ -46,6 +46,7 @@ test "a touch that's interrupted keeps its letters, and the next tap still count
   tab = open_blank_tab()
   tab.add_touch_screen()
   tab.visit("/")
+  tab.click("To the fields")
   tab.finger_down(field(28), 30.0, 30.0)
   for plot in [19, 20] { tab.finger_move(field(plot), 30.0, 30.0) }
   tab.cancel_touch()

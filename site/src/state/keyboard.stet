@@ -1,14 +1,16 @@
 // What the keys do.
 import widgets/shortcuts { Command }
+import ../dialogs/dialogs
 import ../rules/land { is_field }
 import ../rules/valley { Direction, Plot }
 import ./draft
 
-pub type Shortcut = take_back | clear
+pub type Shortcut = take_back | clear | help
 
 pub const commands = [
   Command { id: Shortcut.take_back, label: "Take back a letter", keys: "backspace" },
   Command { id: Shortcut.clear, label: "Clear the word", keys: "escape" },
+  Command { id: Shortcut.help, label: "Show the rules", keys: "?" },
 ]
 
 var listener = shortcuts.Listener()
@@ -20,6 +22,7 @@ pub fn press(event: KeyEvent) {
   match @listener.press(event, commands) {
     some(:take_back) => draft.take_back_letter()
     some(:clear) => draft.clear()
+    some(:help) => dialogs.open(:help)
     none => type_if_letter(event)
   }
 }
