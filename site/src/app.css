@@ -1,15 +1,14 @@
 main {
   --stage-width: min(100dvh * 720 / 804, 100vw - 25rem);
 
-  position: relative;
   display: grid;
-  grid-template-columns: var(--stage-width) 23rem;
+  grid-template: minmax(0, 1fr) / var(--stage-width) 23rem;
   justify-content: center;
   column-gap: min(3rem, (100vw - var(--stage-width) - 23rem) / 3);
   height: 100dvh;
   overflow: clip;
   color: var(--ink);
-  background: linear-gradient(var(--sky), var(--horizon) 26%, var(--horizon) 55%, var(--meadow) 55%);
+  background: linear-gradient(var(--sky), var(--horizon) 26%, var(--horizon) 50%, var(--meadow) 50%);
 }
 
 .stage { align-self: center }
@@ -18,11 +17,42 @@ main {
   position: relative;
   display: flex;
   flex-direction: column;
-  gap: 1rem;
+  gap: 0.8rem;
   margin-block: 1rem;
-  padding: 1.1rem;
+  padding: 0.9rem 1.1rem;
   overflow-y: auto;
   border-radius: 18px;
   background: var(--parchment);
   box-shadow: 0 0 0 1px #4a3a1022, 0 10px 30px #1d3a1033;
+}
+
+.standing, .desk { display: contents }
+.result { flex: none; min-height: 2.6rem }
+
+/* On a tall screen, the panel splits in two, and the valley goes between its halves. */
+@media (orientation: portrait), (max-width: 38rem) {
+  main {
+    display: flex;
+    flex-direction: column;
+    align-items: center;
+    justify-content: start;
+    height: auto;
+    min-height: 100dvh;
+    background: linear-gradient(var(--sky) 6rem, var(--horizon) 15rem, var(--horizon) 24rem, var(--meadow) 24rem);
+  }
+
+  .panel { display: contents }
+  .stage { width: min(100%, max(20rem, (100svh - 16.5rem) * 720 / 804)) }
+
+  .standing, .desk {
+    position: relative;
+    z-index: 1;
+    display: flex;
+    flex-direction: column;
+    width: min(100%, 34rem);
+    background: var(--parchment);
+  }
+
+  .standing { order: -1; gap: 0.15rem; padding: 0.2rem 0.75rem 0.5rem; border-radius: 0 0 18px 18px }
+  .desk { flex: 1; gap: 0.8rem; padding: 0.6rem 0.75rem; border-radius: 18px 18px 0 0 }
 }

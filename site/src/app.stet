@@ -17,15 +17,16 @@ view Page() {
   <main class="light" on.keydown={keyboard.press(event)}>
     <div class="stage"><Scene/></div>
     <div class="panel">
-      <Masthead/>
-      <Purses/>
-      if session.game.is_over() {
-        <button class="primary" on.click={dialogs.open(:harvest)}>"See the result"</button>
-      } else {
-        <WordBar/>
-        <Forecast/>
-      }
-      <Ledger/>
+      <div class="standing"><Masthead/><Purses/></div>
+      <div class="desk">
+        if session.game.is_over() {
+          <button class="primary result" on.click={dialogs.open(:harvest)}>"See the result"</button>
+        } else {
+          <WordBar/>
+          <Forecast/>
+        }
+        <Ledger/>
+      </div>
     </div>
     <Dialogs/>
     <toasts.ToastList/>

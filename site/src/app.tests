@@ -108,3 +108,16 @@ test "there are three hints, and seeing one again is free" {
   tab.reload()
   expect tab.is_disabled("Hint (0)")
 }
+
+test "the valley and the Claim button fit on the screen together" {
+  set_time_limit(120s)
+  (width, height) = each((360, 640), (390, 760), (820, 1100), (844, 390), (1280, 620))
+  tab = first_game()
+  tab.resize(width, height)
+  expect not tab.overflows_horizontally(css("html"))
+  for target in [css("#valley"), css("#claim")] {
+    box = tab.bounding_box(target)
+    expect box.x >= 0.0 and box.x + box.width <= F64(width)
+    expect box.y >= 0.0 and box.y + box.height <= F64(height)
+  }
+}

@@ -37,3 +37,12 @@
 progress { width: 100% }
 
 @keyframes jingle { 30% { scale: 1.25 } }
+
+@media (orientation: portrait), (max-height: 34rem) {
+  .purse { display: flex; align-items: center; justify-content: space-evenly; padding: 0.15rem }
+  .purses { grid-template-columns: 1fr 5.25rem 1fr; gap: 0.4rem }
+  .name { font-size: 0.68rem; letter-spacing: 0.02em }
+  .coins { gap: 0.2rem; font-size: 1.4rem }
+  .coins::before { width: 0.85rem; height: 0.85rem }
+  .calendar { font-size: 0.78rem }
+}

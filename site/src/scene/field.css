@@ -21,3 +21,7 @@
 .padlock { fill: #ffe2d6 }
 
 @keyframes sprout { from { scale: 0 } }
+
+@media (max-width: 38rem) {
+  .letter { font-size: 36px }
+}
