@@ -28,6 +28,8 @@
   *, ::before, ::after { animation: none !important; transition: none !important }
 }
 
+h2, h3 { font-family: var(--font-heading); letter-spacing: 0 }
+
 .panel h2 {
   display: flex;
   align-items: baseline;

@@ -42,7 +42,7 @@ pub view Help() {
         "After every turn, each shaded field pays its owner a coin and gets a new letter. Gold dots count the coins that a field will pay over the next five turns."
       </Lesson>
       <Lesson title="Get there first" samples={contested}>
-        "Your word can take your rival’s fields, and theirs can take yours, but never while they’re in the shadow. So follow the arrows, and claim ahead of it."
+        "Your word can take your rival’s fields, and theirs can take yours, but never while they’re in the shadow. So claim ahead of it. The dashes show where it goes next."
       </Lesson>
       <details class="wide-only">
         <summary>"Keys"</summary>
@@ -56,9 +56,9 @@ pub view Help() {
 
 view Lesson(title: Str, samples: [Sample], children: view()) {
   <section>
-    <svg viewBox="-42 -44 160 148" aria-hidden="true">
+    <svg viewBox="-42 -44 236 88" aria-hidden="true">
       for i, sample in samples key i {
-        <g class={sample.look} transform="translate({i * 38} {i % 2 * 60})">
+        <g class={sample.look} transform="translate({i * 76} 0)">
           <path d={layout.hexagon}/>
           <text y="9">{sample.letter}</text>
           for dot in 0..sample.dots {

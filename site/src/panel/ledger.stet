@@ -28,14 +28,18 @@ pub view Ledger() {
 
   <section class="ledger" aria-labelledby="ledger-title">
     <h2 id="ledger-title">"Ledger " <small>"valley {session.record.valley_number}"</small></h2>
-    <data_table.Table table={@table} label="Ledger" empty="No tax has been paid yet." cards={false}>
-      view cell(row, field) {
-        if field == "word" {
-          <b class={row.family.name}>{row.word}</b>
-        } else {
-          {@table.cell_text(row, field)}
+    if @entries.is_empty() {
+      <p class="muted">"Each turn’s word and tax will be written here."</p>
+    } else {
+      <data_table.Table table={@table} label="Ledger" cards={false}>
+        view cell(row, field) {
+          if field == "word" {
+            <b class={row.family.name}>{row.word}</b>
+          } else {
+            {@table.cell_text(row, field)}
+          }
         }
-      }
-    </data_table.Table>
+      </data_table.Table>
+    }
   </section>
 }

@@ -4,6 +4,7 @@ import ../dialogs/dialogs
 import ../rules/land { is_field }
 import ../rules/valley { Direction, Plot }
 import ./draft
+import ./session
 
 pub type Shortcut = take_back | clear | help
 
@@ -28,6 +29,7 @@ pub fn press(event: KeyEvent) {
 }
 
 fn type_if_letter(event: KeyEvent) {
+  if not session.is_players_turn { return }
   letter = event.key.lower_ascii()
   if event.ctrl or event.meta or event.alt or letter.bytes is not ['a'..='z'] { return }
   event.prevent_default()
