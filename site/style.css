@@ -12,13 +12,6 @@
   --rule: #e4d7b8;
   --royal: #513d96;
   --gold: #f9c838;
-
-  --sky: #8cc6ee;
-  --horizon: #e6f4f1;
-  --far-hills: #a9cdc0;
-  --near-hills: #8fbf8a;
-  --meadow: #9cc56f;
-  --leaves: #4f9550;
 }
 
 .player { --family: #24589e; --family-soil: #8fc1f7 }
@@ -44,3 +37,11 @@ h2, h3 { font-family: var(--font-heading); letter-spacing: 0 }
 
 dialog { color: var(--ink); background: var(--parchment) }
 dialog h2 { font-size: 1.6rem; color: var(--royal) }
+
+/* These are registered so that one season can fade into the next. They start as spring's. */
+@property --sky { syntax: "<color>"; inherits: true; initial-value: #8cc6ee }
+@property --horizon { syntax: "<color>"; inherits: true; initial-value: #e6f4f1 }
+@property --far-hills { syntax: "<color>"; inherits: true; initial-value: #a9cdc0 }
+@property --near-hills { syntax: "<color>"; inherits: true; initial-value: #8fbf8a }
+@property --meadow { syntax: "<color>"; inherits: true; initial-value: #9cc56f }
+@property --leaves { syntax: "<color>"; inherits: true; initial-value: #e9a3bd }

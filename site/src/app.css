@@ -9,6 +9,26 @@ main {
   overflow: clip;
   color: var(--ink);
   background: linear-gradient(var(--sky), var(--horizon) 26%, var(--horizon) 50%, var(--meadow) 50%);
+  transition: 3s;
+  transition-property: --sky, --horizon, --far-hills, --near-hills, --meadow, --leaves;
+}
+
+.summer {
+  --sky: #5fb0ec;
+  --horizon: #f4f6d8;
+  --far-hills: #93c0a8;
+  --near-hills: #72ab68;
+  --meadow: #88b755;
+  --leaves: #3d8446;
+}
+
+.autumn {
+  --sky: #b99bd0;
+  --horizon: #ffdca6;
+  --far-hills: #d5a993;
+  --near-hills: #c2975c;
+  --meadow: #d6b45a;
+  --leaves: #cf6a2a;
 }
 
 .stage { align-self: center }

@@ -13,8 +13,14 @@ import ./state/session
 
 const config = site.Config { base: "./" }
 
+table season(turns_played: Int) -> Literal {
+  0..=7  => "spring"
+  8..=15 => "summer"
+  else   => "autumn"
+}
+
 view Page() {
-  <main class="light" on.keydown={keyboard.press(event)}>
+  <main class="light {season(session.game.turns.size)}" on.keydown={keyboard.press(event)}>
     <div class="stage"><Scene/></div>
     <div class="panel">
       <div class="standing"><Masthead/><Purses/></div>

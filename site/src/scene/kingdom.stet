@@ -29,10 +29,15 @@ pub view Shadow(over: Plot) {
   />
 }
 
-pub view Kingdom(over: Plot) {
-  sky = position(over)
+// After the harvest it's over no plot, and it sails off toward the horizon.
+pub view Kingdom(over: Plot?) {
+  (sky, size) = if over is some(plot) {
+    (position(plot), 1.0)
+  } else {
+    (Point { x: 500.0, y: 130.0 }, 0.35)
+  }
 
-  <g class="kingdom drifting" style.transform="translate({sky.x}px, {sky.y}px)">
+  <g class="kingdom drifting" style.transform="translate({sky.x}px, {sky.y}px) scale({size})">
     <g class="bobbing"><Island/><Castle/></g>
   </g>
 }

@@ -32,8 +32,8 @@ pub view Scene() {
       <Ground land={outlook.land} kingdom={outlook.forecast.first()}/>
       if outlook.forecast.first() is some(over) {
         <Shadow over={over}/>
-        <Kingdom over={over}/>
       }
+      <Kingdom over={outlook.forecast.first()}/>
       <Course forecast={outlook.forecast} outlined={forecast.outlined}/>
       <Trail fields={chosen} family={outlook.mover} is_word={draft.can_claim}/>
     </g>
