@@ -121,3 +121,20 @@ test "the valley and the Claim button fit on the screen together" {
     expect box.y >= 0.0 and box.y + box.height <= F64(height)
   }
 }
+
+test "a turn can be played with sound, and the choice is remembered" {
+  tab = first_game()
+  tab.click("Turn sound on")
+  click_fields(tab, teeth)
+  tab.click("Claim")
+  wait_for_turn(tab, 2)
+  tab.reload()
+  expect tab.is_visible("Turn sound off")
+}
+
+test "random clicks and keys break nothing" {
+  set_time_limit(120s)
+  tab = seventh_turn()
+  tab.run_random_steps(150)
+  expect tab.count(css(".field")) == 59
+}
