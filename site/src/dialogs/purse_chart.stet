@@ -12,7 +12,7 @@ pub view PurseChart(turns: [Turn], rival_name: Str) {
   leader = if yours >= theirs { Family.player } else { Family.rival }
   right = F64(turns.size) * turn_width
 
-  <svg viewBox="-4 -20 430 194" role="img" aria-label="How the two purses grew, turn by turn">
+  <svg viewBox="-4 -20 444 194" role="img" aria-label="How the two purses grew, turn by turn">
     <path class="axis" d="M0 {chart_height}H{right}V0"/>
     <text y={chart_height + 18.0}>"Spring"</text>
     <text x={right} y={chart_height + 18.0} text-anchor="end">"Harvest"</text>

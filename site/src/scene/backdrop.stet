@@ -13,16 +13,16 @@ pub view Backdrop() {
     </g>
     <path class="far-hills" d={hills(420, 186, 44)}/>
     <path class="near-hills" d={hills(290, 206, -26)}/>
-    <path class="meadow" d={hills(680, 222, -14)}/>
+    <path class="meadow" d={hills(680, 222, -14, foot: layout.height)}/>
     <Windmill/>
     for (x, y, size) in trees key "{x} {y}" { <Tree x={x} y={y} size={size}/> }
   </g>
 }
 
-// A wave across the horizon, which is filled in down to the foot of the picture.
-fn hills(span: Int, level: Int, swell: Int) -> Text {
+// A wave across the horizon, which is filled in down to its foot.
+fn hills(span: Int, level: Int, swell: Int, foot: F64 = 300.0) -> Text {
   waves = "t{span} 0".repeat(5000 / span)
-  "M-2000 {layout.height}V{level}q{span / 2} {-swell} {span} 0{waves}V{layout.height}Z"
+  "M-2000 {foot}V{level}q{span / 2} {-swell} {span} 0{waves}V{foot}Z"
 }
 
 const trees = [
