@@ -70,7 +70,7 @@ pub fn Game.play(edit self, fields: [Plot]) fails Refusal {
   spec before = old self
   spec mover = before.mover()
   spec spelled = before.land.spell(fields)
-  spec is_new_word = words.is_word(spelled) and not before.outlook().played.has(spelled)
+  spec is_new_word = words.is_word(spelled) and every turn in before.turns { turn.word != spelled }
   spec is_connected = any field in fields {
     any held in 0..plot_count {
       before.land.owners[held] == mover and (held == field or valley.touches(held, field))
@@ -89,6 +89,16 @@ pub fn Game.play(edit self, fields: [Plot]) fails Refusal {
   claim if fails { identical(self, before) }
   claim if succeeds { @mover() != mover and @turns.size == before.turns.size + 1 }
   claim @route == before.route
+
+  // The ledger gains this turn, and keeps the earlier ones.
+  claim if succeeds {
+    @turns.last() is some(turn)
+      and turn.family == mover
+      and turn.fields == fields
+      and turn.word == spelled
+  }
+
+  claim @turns[..before.turns.size] == before.turns
 
   // The word's fields go to the mover, and no others change hands.
   claim if succeeds {
