@@ -73,6 +73,12 @@ main {
     background: var(--parchment);
   }
 
-  .standing { order: -1; gap: 0.15rem; padding: 0.2rem 0.75rem 0.5rem; border-radius: 0 0 18px 18px }
+  .standing {
+    order: -1;
+    gap: 0.15rem;
+    padding: 0.2rem 0.75rem 0.5rem;
+    border-radius: 0 0 18px 18px;
+  }
+
   .desk { flex: 1; gap: 0.8rem; padding: 0.6rem 0.75rem; border-radius: 18px 18px 0 0 }
 }

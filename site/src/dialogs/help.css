@@ -1,5 +1,12 @@
 .help { display: grid; gap: 1rem }
-section { display: grid; grid-template-columns: min(6.5rem, 20vw) 1fr; gap: 0.9rem; align-items: center }
+
+section {
+  display: grid;
+  grid-template-columns: min(6.5rem, 20vw) 1fr;
+  gap: 0.9rem;
+  align-items: center;
+}
+
 h2 { outline: none }
 h3 { margin: 0 0 0.1rem; font-size: 1.1rem }
 p { margin: 0; line-height: 1.4 }

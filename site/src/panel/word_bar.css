@@ -10,10 +10,24 @@
 }
 
 .slot { background: #efe5cb }
-.tile { font: 700 1.45rem var(--font-heading); color: #fff; background: var(--family); animation: pop 0.15s }
+
+.tile {
+  font: 700 1.45rem var(--font-heading);
+  color: #fff;
+  background: var(--family);
+  animation: pop 0.15s;
+}
+
 .stray { color: var(--faded-ink); background: #e4d7b8 }
 
-.advice { min-height: 2.7em; margin: 0; font-size: 0.92rem; line-height: 1.35; text-align: center; text-wrap: balance }
+.advice {
+  min-height: 2.7em;
+  margin: 0;
+  font-size: 0.92rem;
+  line-height: 1.35;
+  text-align: center;
+  text-wrap: balance;
+}
 
 .buttons { display: flex; gap: 0.4rem }
 .buttons button { min-height: 2.6rem; padding-inline: 0.7rem }

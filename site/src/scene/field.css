@@ -1,6 +1,12 @@
 .field { cursor: pointer; outline: none }
 .outline { fill: transparent }
-.field:focus-visible .outline { stroke: var(--gold); stroke-width: 5; scale: 0.88; filter: drop-shadow(0 0 1px #000) }
+
+.field:focus-visible .outline {
+  stroke: var(--gold);
+  stroke-width: 5;
+  scale: 0.88;
+  filter: drop-shadow(0 0 1px #000);
+}
 
 @media (hover: hover) {
   .field[aria-pressed="false"]:hover .outline { fill: #fff4 }

@@ -12,5 +12,12 @@
 .furrows { stroke: #4a3a10; stroke-opacity: 0.06; stroke-width: 5; stroke-linecap: round }
 .fence { fill: none; stroke: var(--family); stroke-width: 4; stroke-linecap: round }
 
-.roof { fill: none; stroke: var(--family); stroke-width: 7; stroke-linecap: round; stroke-linejoin: round }
+.roof {
+  fill: none;
+  stroke: var(--family);
+  stroke-width: 7;
+  stroke-linecap: round;
+  stroke-linejoin: round;
+}
+
 .door { fill: var(--family) }

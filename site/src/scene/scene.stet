@@ -1,18 +1,18 @@
 // The picture of the valley, drawn from the back to the front.
+import ../panel/forecast
+import ../rules/land { is_field }
+import ../rules/valley { plots }
 import ../state/draft
 import ../state/session
-import ./trail { Trail }
 import ./backdrop { Backdrop }
-import ../panel/forecast
 import ./course { Course }
+import ./dragging
 import ./field { Field }
 import ./ground { Ground }
 import ./kingdom { Kingdom, Shadow }
 import ./layout
 import ./tax { FallingCoins }
-import ../rules/land { is_field }
-import ../rules/valley { plots }
-import ./dragging
+import ./trail { Trail }
 
 pub view Scene() {
   outlook = session.outlook

@@ -1,4 +1,8 @@
-.trail { --glow: #fff; filter: drop-shadow(0 0 1.5px var(--glow)) drop-shadow(0 0 1.5px var(--glow)) }
+.trail {
+  --glow: #fff;
+  filter: drop-shadow(0 0 1.5px var(--glow)) drop-shadow(0 0 1.5px var(--glow));
+}
+
 .is-word { --glow: var(--gold) }
 path { fill: none; stroke: var(--family); stroke-width: 14; stroke-linejoin: round }
 circle { fill: var(--family); stroke: var(--glow); stroke-width: 2 }
