@@ -138,3 +138,12 @@ test "random clicks and keys break nothing" {
   tab.run_random_steps(150)
   expect tab.count(css(".field")) == 59
 }
+
+test "a word that's been played can't be played again" {
+  tab = first_game()
+  click_fields(tab, [35, 43, 36])
+  tab.click("Claim")
+  wait_for_turn(tab, 3)
+  click_fields(tab, [35, 43, 36])
+  expect advice(tab) == "PEN has already been played in this game."
+}

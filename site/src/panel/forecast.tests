@@ -1,5 +1,5 @@
 import test_tabs { BrowserTab, css }
-import ../helpers { click_fields, first_game, teeth, wait_for_turn }
+import ../helpers { click_fields, first_game, seventh_turn, teeth, wait_for_turn }
 
 with test_tabs
 
@@ -34,4 +34,11 @@ test "next turn's shadow is outlined, unless the pointer is on another turn" {
   tab.click("Pass")
   wait_for_turn(tab, 2)
   expect transform(tab, ".coming") == "translate(246 440)"
+}
+
+test "the forecast shows what a word would take from the rival" {
+  tab = seventh_turn()
+  expect tab.texts(css(".tax .rival")) == ["1", "0", "1", "3", "2"]
+  click_fields(tab, [6, 7, 1])
+  expect tab.texts(css(".tax .rival")) == ["1", "0", "0", "1", "2"]
 }
