@@ -1,5 +1,7 @@
 import test_tabs { BrowserTab, css, wait }
 import ../helpers { click_fields, first_game, purses, seventh_turn, teeth, type_word, word }
+import ../rules/game { Game }
+import ../rules/rival { Rival }
 
 with test_tabs
 
@@ -36,7 +38,20 @@ test "nothing of an unfinished round leaks into a new game" {
   tab.click("Claim")
   wait(each(100ms, 1s, 2s, 2800ms, 4s))
   start(tab, "Pip", "16")
-  wait(10s)
+  always(() => tab.is_enabled("Pass"), () => wait(10s))
   expect tab.is_visible("Turn 1 of 24") and purses(tab) == ["0", "0"] and word(tab) == ""
   expect tab.count(css(".soil.wild")) == 53 and tab.is_enabled("Pass")
+}
+
+test "the rival who was chosen is the one who plays" {
+  var game = Game(16)
+  game.play([])
+  expected = game.land.spell(Rival.granny.choose(game.outlook()))
+  expect expected != game.land.spell(Rival.pip.choose(game.outlook()))
+
+  tab = first_game()
+  start(tab, "Granny", "16")
+  tab.click("Pass")
+  wait(10s)
+  expect tab.texts(css(".ledger b.rival")) == [expected.upper_ascii()]
 }
