@@ -14,6 +14,16 @@ import test_tabs { BrowserTab, becomes_true, css, open_tab }
 
 pub const teeth = [28, 19, 20, 13, 14]
 
+// A whole game against Silas, as the first release saved it. The player won by 84 to 58.
+pub const finished_game = """
+  \{"valley_number":99999,"rival":"silas","hinted_turns":[0,22],"moves":[
+  [5,11,19,20,12,6],[16,24,32,23],[44,37,36,28],[31,39,38],[38,45,51,57,52,53,59],[52,53,47],
+  [30,39,46,53,47],[41,49,55,60,59],[],[55,49,48,54],[38,30,31,32,23,16],[15,23,16],
+  [20,21,14,22,15,16],[14,15,9,4,3],[3,2,7,14,21],[14,13,6,1,7,2],[6,13,20,28],[14,21,20,28],
+  [29,37,45,52],[45,37,38,39],[28,29,37,45,52],[58,53,52,57,51],[58,59,60,54,48,47,46,45],
+  [53,52,51,56]]}
+  """
+
 pub fn first_game() -> BrowserTab {
   tab = open_tab("/")
   tab.click("To the fields")

@@ -1,3 +1,5 @@
+import fnv
+
 fn listed(vocabulary: Vocabulary) -> List<Text> {
   vocabulary.text().words().list().map(word => "{word}")
 }
@@ -44,4 +46,10 @@ test "of all the runs of three letters, only the listed ones are words" {
   }
 
   expect found == listed(:full).filter(word => word.size == 3)
+}
+
+// A saved game is cut short at a word that has left the list. So it's safe to update this answer
+// after adding words, but taking one out costs the games that have played it.
+test "the full list is the one that saved games were played with" {
+  expect fnv.hash_32(listed(:full).join(" ")) == 3142784139
 }

@@ -1,5 +1,5 @@
 import test_tabs { css, open_tab, wait }
-import ../helpers { click_fields, first_game, purses, teeth, wait_for_turn, word }
+import ../helpers { click_fields, finished_game, first_game, purses, teeth, wait_for_turn, word }
 
 with test_tabs
 
@@ -53,4 +53,11 @@ test "the game goes on when it can't be saved" {
   tab.click("Claim")
   wait_for_turn(tab, 3)
   expect purses(tab) == ["5", "0"]
+}
+
+test "the page replays a game that the first release saved" {
+  tab = first_game()
+  tab.store(:local, "shadow-tax", finished_game)
+  tab.reload()
+  expect tab.texts(css("#verdict")) == ["You win, 84 to 58!"]
 }
