@@ -31,7 +31,9 @@ pub type Game {
   claim @purses.player == @turns.sum(turn => turn.tax.player)
   claim @purses.rival == @turns.sum(turn => turn.tax.rival)
 
-// The same valley number always gives the same first letters and the same route.
+// The same valley number always gives the same first letters and the same route. So they're drawn
+// by Rng's `below` and `float`, which Stet keeps the same from one release to the next. It doesn't
+// promise that of `chance` or `choice`.
 pub fn Game.new(valley_number: Int) -> Game {
   var rng = random.new(valley_number)
   letters = sowing.sow(edit rng)

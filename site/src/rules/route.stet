@@ -31,9 +31,11 @@ fn is_fair(route: [Plot]) -> Bool {
 // The kingdom is too heavy to turn sharply, so this ends early if it drifts into a corner.
 fn wander(edit rng: Rng) -> List<Plot> {
   var route: List<Plot> = [arrival]
-  var heading = if rng.chance(0.5) { Direction.southeast } else { Direction.southwest }
+  var heading = if rng.float() < 0.5 { Direction.southeast } else { Direction.southwest }
   while route.size < turn_count {
-    (direction, plot) = rng.choice(ways_on(route[route.size - 1], heading)) else break
+    ways = ways_on(route[route.size - 1], heading)
+    if ways.is_empty() { break }
+    (direction, plot) = ways[rng.below(ways.size)]
     heading = direction
     route.push(plot)
   }

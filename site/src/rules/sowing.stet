@@ -30,7 +30,7 @@ pub fn new_letter(letters: [Char], plot: Plot, edit rng: Rng) -> Char {
   claim result != letters[plot]
 
   around = valley.neighbors(plot).map(neighbor => letters[neighbor])
-  bag = if rng.chance(vowel_chance(around.count(is_vowel))) { vowels } else { consonants }
+  bag = if rng.float() < vowel_chance(around.count(is_vowel)) { vowels } else { consonants }
   loop {
     letter = Char(bag[rng.below(bag.size)])
     if is_awkward(letter) and letters.count(is_awkward) >= most_awkward_letters { continue }
