@@ -22,11 +22,44 @@ pub data Record {
 
 pub Record is Json
 
+// The game after one more move, or none if that's illegal. It's for claims, which can't call
+// `play`.
+fn after_move(game: Game, fields: [Plot]) -> Game? {
+  var next = copy game
+  next.play(fields) catch _ { return none }
+  next
+}
+
+// The game that comes of making all these moves, or none if one is illegal.
+spec fn after_moves(start: Game, moves: [List<Plot>]) -> Game? {
+  last = moves.last() else return start
+  after_move(try after_moves(start, moves[..moves.size - 1]), last)
+}
+
+proof fn illegal_move_spoils_the_rest(start: Game, moves: [List<Plot>], at: Int) {
+  require 0 <= at < moves.size
+  claim if after_moves(start, moves[..at + 1]) is none { after_moves(start, moves) is none }
+
+  if at < moves.size - 1 {
+    illegal_move_spoils_the_rest(start, moves[..moves.size - 1], at)
+  }
+}
+
 // This stops at an illegal move, which a record has only if it was edited, or if one of its words
 // has since left the list.
 pub fn Record.replay(self) -> Game {
+  spec played = result.turns.size
+  claim played <= @moves.size and result.turns.map(turn => turn.fields) == @moves[..played]
+  claim identical(after_moves(Game(@valley_number), @moves[..played]), some(result))
+  claim played == @moves.size or after_move(result, @moves[played]) is none
+  claim if after_moves(Game(@valley_number), @moves) is some(whole) { identical(result, whole) }
+
   var game = Game(@valley_number)
-  for fields in @moves {
+  for at, fields in @moves {
+    invariant game.turns.map(turn => turn.fields) == @moves[..at]
+    invariant identical(after_moves(Game(@valley_number), @moves[..at]), some(game))
+
+    proof illegal_move_spoils_the_rest(Game(@valley_number), @moves, at)
     game.play(fields) catch _ { break }
   }
 
@@ -36,12 +69,26 @@ pub fn Record.replay(self) -> Game {
 // Adds a move that was chosen while looking at `seen`. Returns false if it's illegal, or if another
 // tab has changed the game since.
 pub fn Record.add_move(edit self, fields: [Plot], seen: Record) -> Bool {
-  claim if result { old self == seen } else { identical(self, old self) }
+  spec before = old self
+  spec shown = before.replay()
+  claim result == (before == seen and after_move(shown, fields) is not none)
+  claim if not result { identical(self, before) }
+
+  // The move goes after those that could be replayed, and nothing else changes.
+  claim if result { @moves == before.moves[..shown.turns.size] + [fields] }
+  claim identical(self, Record { ..before, moves: @moves })
+
+  // Loading the record gives just the game that the move led to.
+  claim if result { identical(some(@replay()), after_move(shown, fields)) }
 
   if self != seen { return false }
   var game = @replay()
   game.play(fields) catch _ { return false }
   @moves = game.turns.map(turn => turn.fields)
+
+  spec start = Game(@valley_number)
+  prove @moves == before.moves[..shown.turns.size] + [fields]
+  prove identical(after_moves(start, @moves), some(game))
   true
 }
 

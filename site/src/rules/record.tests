@@ -1,9 +1,26 @@
-// People have games saved, and friends swap valley numbers. The answers in these tests were taken
-// from the first release, so a change that alters one would spoil those. Don't just update the
-// answer. Give Record a field that says which way it was drawn, and keep the old way for old games.
 import fnv
 import ../helpers { finished_game }
 import ./land { is_field }
+
+// helpers.tests has a map of the first valley.
+const teeth: List<Plot> = [28, 19, 20, 13, 14]
+
+test "a move is saved after the earlier ones, and the rest of the record is kept" {
+  var record = Record { rival: :maud, moves: [[], []], hinted_turns: [0] }
+  expect record.add_move(teeth, copy record)
+  expect record == Record { rival: :maud, moves: [[], [], teeth], hinted_turns: [0] }
+  expect json.decode<Record>(json.encode(record)) == record
+}
+
+test "a move takes the place of a saved one that's illegal, and of those after it" {
+  var record = Record { moves: [[], [], [0, 60, 30], []] }
+  expect record.add_move(teeth, copy record)
+  expect record.moves == [[], [], teeth]
+}
+
+// People have games saved, and friends swap valley numbers. The answers in the tests below are
+// from the first release, so a change that alters one would spoil those. Don't just update the
+// answer. Give Record a field that says which way it was drawn, and keep the old way for old games.
 
 fn letters(game: Game) -> Text { game.land.spell(valley.plots.filter(is_field)) }
 
