@@ -97,6 +97,19 @@ pub fn Record.hints_left(self) -> Int { max(0, hints_per_game - @hinted_turns.si
 // It costs nothing to see the same turn's hint again.
 pub fn Record.allows_hint(self, turn: Int) -> Bool { @hints_left() > 0 or @hinted_turns.has(turn) }
 
-pub fn Record.spend_hint(edit self, turn: Int) {
+// Pays for a hint that was asked for while looking at `seen`. Returns false if there's none left, or
+// if another tab has changed the game since.
+pub fn Record.spend_hint(edit self, turn: Int, seen: Record) -> Bool {
+  spec before = old self
+  spec is_repeat = before.hinted_turns.has(turn)
+  claim result == (before == seen and (is_repeat or before.hinted_turns.size < 3))
+  claim @hinted_turns == before.hinted_turns + if result and not is_repeat { [turn] } else { [] }
+  claim identical(self, Record { ..before, hinted_turns: @hinted_turns })
+
+  // Nobody gets a fourth hint.
+  claim @hinted_turns.size <= max(3, before.hinted_turns.size)
+
+  if self != seen or not @allows_hint(turn) { return false }
   if not @hinted_turns.has(turn) { @hinted_turns.push(turn) }
+  true
 }

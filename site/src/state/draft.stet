@@ -54,7 +54,7 @@ pub fn take_hint() {
     return toasts.show("There’s no word that you can claim, so you’ll have to pass.")
   }
 
-  session.spend_hint()
+  if not session.spend_hint() { return }
   pick(hint)
   Window.focus("claim")
 }

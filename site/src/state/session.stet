@@ -40,9 +40,10 @@ pub fn start(against: Rival, valley_number: ValleyNumber) {
   interrupt()
 }
 
-pub fn spend_hint() {
-  turn = @game.turns.size
-  @saved.change(it => it.spend_hint(turn))
+// Returns false if the hint mustn't be shown.
+pub fn spend_hint() -> Bool {
+  (turn, seen) = (@game.turns.size, @record)
+  @saved.change(it => it.spend_hint(turn, seen))
 }
 
 // The player passes if there are no fields.

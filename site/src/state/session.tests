@@ -36,6 +36,23 @@ test "a tab that hasn't heard of the last move can't pass for the rival" {
   expect tab.count(css(".soil.rival")) > 4
 }
 
+test "a tab that hasn't heard of the third hint can't give a fourth" {
+  tab = first_game()
+  spent = `{"moves":[[],[],[],[],[],[],[],[]],"hinted_turns":[2,4,6]}`
+  tab.store(:local, "shadow-tax", spent, is_heard: false)
+  tab.click("Hint (3)")
+  expect word(tab) == "" and tab.is_visible("Turn 9 of 24") and tab.is_disabled("Hint (0)")
+}
+
+test "a tab that hasn't heard of a new game doesn't charge it for the old game's hint" {
+  tab = first_game()
+  tab.store(:local, "shadow-tax", `{"valley_number":7}`, is_heard: false)
+  tab.click("Hint (3)")
+  expect word(tab) == "" and tab.is_visible("valley 7")
+  tab.click("Hint (3)")
+  expect tab.count(css(".trail.is-word")) == 1 and tab.is_visible("Hint (2)")
+}
+
 test "a saved game is played up to its first illegal move, and goes on from there" {
   tab = first_game()
   tab.store(:local, "shadow-tax", each(`{"moves":[[0,60,30],[]]}`, `{"moves":[[99]]}`, "junk"))
