@@ -6,6 +6,8 @@ import ./valley { Plot, plot_count, plots, touches }
 pub type Family = player | rival
 
 pub fn Family.other(self) -> Family {
+  claim result != self
+
   if self == :player { :rival } else { :player }
 }
 
@@ -13,7 +15,11 @@ pub fn Family.farmhouse(self) -> Plot {
   if self == :player { valley.west_end } else { valley.east_end }
 }
 
-pub fn is_field(plot: Plot) -> Bool { plot != valley.west_end and plot != valley.east_end }
+pub fn is_field(plot: Plot) -> Bool {
+  claim result == every family: Family { plot != family.farmhouse() }
+
+  plot != valley.west_end and plot != valley.east_end
+}
 
 // Both lists have an entry for each plot, so no plot can have two owners. A farmhouse's letter is
 // never used.
@@ -41,6 +47,8 @@ pub fn Land.held_by(self, family: Family) -> List<Plot> {
 }
 
 pub fn Land.spell(self, fields: [Plot]) -> Text {
+  claim utf8_chars(result) == fields.map(field => Int(@letters[field]))
+
   var word = ""
   for field in fields { word.push_char(@letters[field]) }
   word

@@ -97,8 +97,8 @@ pub fn Record.hints_left(self) -> Int { max(0, hints_per_game - @hinted_turns.si
 // It costs nothing to see the same turn's hint again.
 pub fn Record.allows_hint(self, turn: Int) -> Bool { @hints_left() > 0 or @hinted_turns.has(turn) }
 
-// Pays for a hint that was asked for while looking at `seen`. Returns false if there's none left, or
-// if another tab has changed the game since.
+// Pays for a hint that was asked for while looking at `seen`. Returns false if there's none left,
+// or if another tab has changed the game since.
 pub fn Record.spend_hint(edit self, turn: Int, seen: Record) -> Bool {
   spec before = old self
   spec is_repeat = before.hinted_turns.has(turn)

@@ -75,7 +75,11 @@ pub fn distance(a: Plot, b: Plot) -> Int {
   max(down, (across + down) / 2)
 }
 
-pub fn neighbors(plot: Plot) -> [Plot] { neighbor_lists[plot] }
+pub fn neighbors(plot: Plot) -> [Plot] {
+  claim every other in 0..plot_count { result.has(other) == touches(plot, other) }
+
+  neighbor_lists[plot]
+}
 
 // The next plot in a direction, or none at the edge of the valley.
 pub fn step(from: Plot, direction: Direction) -> Plot? {
@@ -89,3 +93,22 @@ pub fn step(from: Plot, direction: Direction) -> Plot? {
 
 // The kingdom darkens the plot that it's over, and those around it.
 pub fn is_shaded(plot: Plot, kingdom: Plot) -> Bool { plot == kingdom or touches(plot, kingdom) }
+
+// The game's claims use `plots`, `touches` and `is_shaded`, as its code does, so they wouldn't
+// notice a slip in those. This checks them against the map at the top, by the plots' numbers alone.
+pub proof fn agrees_with_the_map(a: Plot, b: Plot) {
+  claim plots == range_list(0, 61)
+  claim touches(a, b) == (is_just_before(a, b) or is_just_before(b, a))
+  claim is_shaded(a, b) == (a == b or touches(a, b))
+}
+
+// Whether the map has b next on the right of a, or just below it on either side.
+spec fn is_just_before(a: Plot, b: Plot) -> Bool {
+  if row_on_map(a) == row_on_map(b) { return b == a + 1 }
+  shorter_row = if row_on_map(a) < 4 { 5 + row_on_map(a) } else { 12 - row_on_map(a) }
+  row_on_map(b) == row_on_map(a) + 1 and shorter_row <= b - a <= shorter_row + 1
+}
+
+spec fn row_on_map(plot: Plot) -> Int {
+  [5, 11, 18, 26, 35, 43, 50, 56].count(row_start => row_start <= plot)
+}
