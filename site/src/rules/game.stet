@@ -6,7 +6,7 @@ import ./outlook { Outlook, Refusal, forecast_turns }
 import ./route { turn_count }
 import ./sowing
 import ./valley { Plot, is_shaded, plot_count, plots }
-import ./words
+import ./words { Vocabulary }
 
 pub data Coins { player: Int = 0, rival: Int = 0 }
 
@@ -54,6 +54,11 @@ pub fn Game.outlook(self) -> Outlook {
     result.forecast[ahead] == @route[@turns.size + ahead]
   }
 
+  claim identical(result.land, @land) and result.mover == @mover()
+  claim every word: Text {
+    result.played.has(word) == any turn in @turns { turn.word == word }
+  }
+
   Outlook {
     land: @land,
     mover: @mover(),
@@ -72,7 +77,8 @@ pub fn Game.play(edit self, fields: [Plot]) fails Refusal {
   spec before = old self
   spec mover = before.mover()
   spec spelled = before.land.spell(fields)
-  spec is_new_word = words.is_word(spelled) and every turn in before.turns { turn.word != spelled }
+  spec is_new_word = Vocabulary.full.lists(spelled)
+    and every turn in before.turns { turn.word != spelled }
   spec is_connected = any field in fields {
     any held in 0..plot_count {
       before.land.owners[held] == mover and (held == field or valley.touches(held, field))
@@ -88,6 +94,7 @@ pub fn Game.play(edit self, fields: [Plot]) fails Refusal {
 
   // Just the legal words are accepted, and one that's refused changes nothing.
   claim succeeds == (not before.is_over() and (fields.is_empty() or is_legal))
+  claim if succeeds { fields.size <= 8 }
   claim if fails { identical(self, before) }
   claim if succeeds { @mover() != mover and @turns.size == before.turns.size + 1 }
   claim @route == before.route
@@ -140,6 +147,12 @@ pub fn Game.play(edit self, fields: [Plot]) fails Refusal {
   @land.grant(fields, family)
   tax = Coins { player: @land.tax_due(:player, kingdom), rival: @land.tax_due(:rival, kingdom) }
   @land.replant(kingdom, edit @rng)
+  prove tax.player == plots.count(plot => {
+    is_dark(before, plot) and @land.owners[plot] == Family.player
+  })
+
+  prove tax.rival
+    == plots.count(plot => { is_dark(before, plot) and @land.owners[plot] == Family.rival })
   @purses = Coins { player: @purses.player + tax.player, rival: @purses.rival + tax.rival }
   @turns.push(Turn { family, fields, word, tax })
 }

@@ -48,6 +48,7 @@ pub fn Land.held_by(self, family: Family) -> List<Plot> {
 
 pub fn Land.spell(self, fields: [Plot]) -> Text {
   claim utf8_chars(result) == fields.map(field => Int(@letters[field]))
+  claim result.size >= fields.size
 
   var word = ""
   for field in fields { word.push_char(@letters[field]) }

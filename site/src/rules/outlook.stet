@@ -26,6 +26,8 @@ pub type Refusal =
 
 // Why the mover can't claim these fields, or none if they can.
 pub fn Outlook.refusal(self, fields: [Plot]) -> Refusal? {
+  claim if result is none { 3 <= fields.size <= 8 }
+
   if @forecast.is_empty() { return :harvest_is_in }
   if not is_chain(fields) { return :not_a_chain }
   if fields.any(field => @is_guarded(field)) { return :guarded }

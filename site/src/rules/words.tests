@@ -29,6 +29,16 @@ test "each list is in order, and has only words of the right length" {
   expect all.all(word => word.bytes.all(letter => letter is 'a'..='z'))
 }
 
+test check_form {
+  "ash oak oaks\n"  => true
+  "oak ash\n"       => false
+  "ash ash\n"       => false
+  "ash  oak\n"      => false
+  "ash oak"         => false
+  "ash sycamores\n" => false
+  ""                => false
+}
+
 test "every listed word is found" {
   expect listed(:full).all(word => is_word(word))
   expect listed(:everyday).all(word => is_word(word) and Vocabulary.everyday.look_up(word) == :word)
