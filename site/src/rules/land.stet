@@ -46,9 +46,16 @@ pub fn Land.held_by(self, family: Family) -> List<Plot> {
   plots.filter(plot => @owners[plot] == family)
 }
 
-pub fn Land.spell(self, fields: [Plot]) -> Text {
-  claim utf8_chars(result) == fields.map(field => Int(@letters[field]))
+// These fields' letters, in order.
+pub spec fn Land.letters_on(self, fields: [Plot]) -> [u8] {
   claim result.size >= fields.size
+
+  last = fields.last() else return []
+  @letters_on(fields[..fields.size - 1]) + "{@letters[last]}".bytes
+}
+
+pub fn Land.spell(self, fields: [Plot]) -> Text {
+  claim result == @letters_on(fields)
 
   var word = ""
   for field in fields { word.push_char(@letters[field]) }

@@ -52,12 +52,12 @@ spec fn next_space(text: [u8], from: Int) -> Int {
 
 pub fn Vocabulary.look_up(self, letters: Str) -> Spelling {
   claim (result == :word) == @lists(letters)
-  claim every word: Text {
+  claim every word: List<u8> {
     if @lists(word) and word.starts_with(letters) { result != :nonsense }
   }
 
   found = first_word_from(@text(), letters)
-  prove every word: Text {
+  prove every word: List<u8> {
     if @lists(word) and word.starts_with(letters) {
       not found.is_empty() and found.starts_with(letters)
     }
