@@ -109,6 +109,23 @@ test "there are three hints, and seeing one again is free" {
   expect tab.is_disabled("Hint (0)")
 }
 
+test "the hint is a rare word in a valley that opens with no everyday one" {
+  tab = first_game()
+  tab.store(:local, "shadow-tax", `{"valley_number":3460}`)
+  tab.click("Hint (3)")
+  expect word(tab) == "GENS" and tab.is_visible("Hint (2)")
+  tab.click("Claim")
+  wait_for_turn(tab, 2)
+}
+
+test "with no word to claim, the hint is free and says to pass" {
+  tab = first_game()
+  tab.store(:local, "shadow-tax", `{"valley_number":23292}`)
+  tab.click("Hint (3)")
+  expect tab.is_visible("There’s no word that you can claim, so you’ll have to pass.")
+  expect word(tab) == "" and tab.is_visible("Hint (3)")
+}
+
 test "the valley and the Claim button fit on the screen together" {
   set_time_limit(120s)
   (width, height) = each((360, 640), (390, 760), (820, 1100), (844, 390), (1280, 620))

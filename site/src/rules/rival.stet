@@ -1,8 +1,9 @@
 // How the computer chooses its words.
 import json { Json }
 import ./game { Game }
-import ./outlook { Outlook }
-import ./search
+import ./land { Family, Land }
+import ./outlook { Outlook, forecast_turns }
+import ./search { is_playable }
 import ./valley { Plot }
 import ./words { Vocabulary }
 
@@ -20,18 +21,78 @@ pub Rival is Json
 // its field may be taken before the shadow gets there.
 const weights = [5, 5, 4, 2, 1]
 
+// Every turn counts for something, and none for more than the one before.
+claim weights.size == forecast_turns and every weight in weights { weight > 0 }
+claim every ahead in 1..weights.size { weights[ahead] <= weights[ahead - 1] }
+
+// Whether the mover may claim this word, and it's one that this rival would think of.
+spec fn Rival.can_play(self, outlook: Outlook, fields: [Plot]) -> Bool {
+  is_playable(outlook, @vocabulary, fields) and fields.size <= @longest_word
+}
+
+// What a word is worth over the first turns of the forecast.
+spec fn worth_over(turns: Size, outlook: Outlook, fields: [Plot]) -> Int {
+  weighted_swing(outlook.land, outlook.mover, fields, outlook.forecast.first_items(turns))
+}
+
+spec fn weighted_swing(land: Land, mover: Family, fields: [Plot], route: [Plot]) -> Int {
+  range_list(0, route.size)
+    .sum(ahead => (weights.get(ahead) else 0) * swing(land, mover, fields, route[ahead]))
+}
+
+// The coins that a word would win for the mover on one turn, plus those that it would cost the
+// other family.
+spec fn swing(land: Land, mover: Family, fields: [Plot], kingdom: Plot) -> Int {
+  fields.count(field => valley.is_shaded(field, kingdom) and land.owners[field] != mover)
+    + fields.count(
+      field => valley.is_shaded(field, kingdom) and land.owners[field] == mover.other()
+    )
+}
+
 // The fields of the word that this rival values most. It has none if the rival has to pass.
 pub fn Rival.choose(self, outlook: Outlook) -> List<Plot> {
   claim result.is_empty() or outlook.refusal(result) is none
 
+  // It keeps to its own words, passes only if it has none, and takes the best of them.
+  claim result.is_empty() or @can_play(outlook, result)
+  claim every other: List<Plot> {
+    if @can_play(outlook, other) {
+      not result.is_empty()
+        and worth_over(@foresight, outlook, other) <= worth_over(@foresight, outlook, result)
+    }
+  }
+
   heeded = Outlook { ..outlook, forecast: outlook.forecast.first_items(@foresight) }
   known = search.legal_words(outlook, @vocabulary).filter(fields => fields.size <= @longest_word)
+  prove every fields: List<Plot> {
+    worth_over(5, heeded, fields) == worth_over(@foresight, outlook, fields)
+  }
+
   best_word(heeded, known)
 }
 
 // A word to suggest to the player. It's an everyday one if possible, and empty if there's none.
 pub fn hint(outlook: Outlook) -> List<Plot> {
   claim result.is_empty() or outlook.refusal(result) is none
+
+  // The player is never told to pass while there's a word to claim.
+  claim every other: List<Plot> {
+    if is_playable(outlook, :full, other) { not result.is_empty() }
+  }
+
+  // It's the best everyday word, or if there's none, the best of them all.
+  claim every other: List<Plot> {
+    if is_playable(outlook, :everyday, other) {
+      is_playable(outlook, :everyday, result)
+        and worth_over(5, outlook, other) <= worth_over(5, outlook, result)
+    }
+  }
+
+  claim is_playable(outlook, :everyday, result) or every other: List<Plot> {
+    if is_playable(outlook, :full, other) {
+      worth_over(5, outlook, other) <= worth_over(5, outlook, result)
+    }
+  }
 
   everyday = search.legal_words(outlook, :everyday)
   best_word(
@@ -44,7 +105,9 @@ pub fn hint(outlook: Outlook) -> List<Plot> {
 // longer.
 fn best_word(outlook: Outlook, choices: [List<Plot>]) -> List<Plot> {
   claim if choices.is_empty() { result.is_empty() } else { choices.has(result) }
-  claim every other in choices { value(outlook, other) <= value(outlook, result) }
+  claim every other in choices {
+    worth_over(5, outlook, other) <= worth_over(5, outlook, result)
+  }
 
   choices.max_by(fields => (value(outlook, fields), -gap(outlook, fields), fields.size)) else []
 }
@@ -58,9 +121,18 @@ fn gap(outlook: Outlook, fields: [Plot]) -> Int {
 // How far a word would move the gap between the purses. A coin that's taken from the other family
 // moves it twice.
 fn value(outlook: Outlook, fields: [Plot]) -> Int {
+  claim result == worth_over(5, outlook, fields)
+
   var total = 0
   for ahead, kingdom in outlook.forecast {
-    for field in fields {
+    invariant total == worth_over(min(ahead, 5), outlook, fields)
+
+    spec earlier = total
+    for at, field in fields {
+      invariant total
+        == earlier
+          + (weights.get(ahead) else 0) * swing(outlook.land, outlook.mover, fields[..at], kingdom)
+
       if not valley.is_shaded(field, kingdom) { continue }
       owner = outlook.land.owners[field]
       if owner != outlook.mover { total += weights[ahead] }

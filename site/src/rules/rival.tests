@@ -1,5 +1,4 @@
 import ./game { Outcome }
-import ./land { Land }
 import ./tracing
 
 // The rival can reach just two words: OAK to the north, and FIG to the south. ELM is too far west.
@@ -7,6 +6,13 @@ fn orchard(forecast: [Plot]) -> Outlook {
   var letters = List.filled(valley.plot_count, Char('q'))
   for i, field in [24, 16, 9, 41, 48, 54, 28, 29, 30] { letters[field] = Char("oakfigelm"[i]) }
   Outlook { land: Land(letters), mover: :rival, forecast, played: [] }
+}
+
+// One word runs west from the rival's land, far from the shadow.
+fn lone_word(word: Str) -> Outlook {
+  var letters = List.filled(valley.plot_count, Char('q'))
+  for i, letter in word.bytes { letters[42 - i] = Char(letter) }
+  Outlook { land: Land(letters), mover: :rival, forecast: [9], played: [] }
 }
 
 test "the search finds the words that connect, and no others" {
@@ -41,6 +47,43 @@ test "a rival would rather take the player's field than an empty one, or one of 
   }
 
   expect Rival.granny.choose(outlook) == [41, 48, 54]
+}
+
+test "of two words that are worth as much and get as near, a rival takes the longer" {
+  outlook = lone_word("oaks")
+  expect outlook.land.spell(Rival.granny.choose(outlook)) == "oaks"
+}
+
+test "a coin that's due now counts for more than three that are four turns off" {
+  expect Rival.granny.choose(orchard([53, 28, 28, 28, 16])) == [41, 48, 54]
+}
+
+fn lead(land: Land, family: Family, kingdom: Plot) -> Int {
+  land.tax_due(family, kingdom) - land.tax_due(family.other(), kingdom)
+}
+
+test "a word's value is how far it would really move the forecast taxes" {
+  set_time_limit(120s)
+  var game = Game(16)
+  for _ in 0..each(6, 13, 22) { game.play(Rival.silas.choose(game.outlook())) }
+  outlook = game.outlook()
+  for fields in search.legal_words(outlook, :full) {
+    var claimed = copy outlook.land, expected = 0
+    claimed.grant(fields, outlook.mover)
+    for ahead, kingdom in outlook.forecast {
+      gain = lead(claimed, outlook.mover, kingdom) - lead(outlook.land, outlook.mover, kingdom)
+      expected += weights[ahead] * gain
+    }
+
+    expect value(outlook, fields) == expected
+  }
+}
+
+test "a hint is an everyday word if there is one, and otherwise a rare one" {
+  for (planted, hinted) in [("oaken", "oak"), ("ague", "ague"), ("qqq", "")] {
+    outlook = lone_word(planted)
+    expect outlook.land.spell(hint(outlook)) == hinted
+  }
 }
 
 test "a rival passes when it has no word left" {
