@@ -43,6 +43,19 @@ test "nothing of an unfinished round leaks into a new game" {
   expect tab.count(css(".soil.wild")) == 53 and tab.is_enabled("Pass")
 }
 
+// If one of these changes, so must `rivals_are_as_described` in rules/rival.stet.
+test "each rival is described as it plays" {
+  tab = first_game()
+  tab.click("New game")
+  expect tab.texts(css(".rivals b")) == ["Pip", "Maud", "Silas", "Granny"]
+  expect tab.texts(css(".rivals small")) == [
+    "Easy. Chases the shadow, and never reads the forecast.",
+    "Fair. Likes short words, and looks one turn ahead.",
+    "Hard. Spells up to six letters, and looks two turns ahead.",
+    "Merciless. Knows every word, and reads the whole forecast.",
+  ]
+}
+
 test "the rival who was chosen is the one who plays" {
   var game = Game(16)
   game.play([])

@@ -17,6 +17,18 @@ pub table Rival | title: Str | vocabulary: Vocabulary | longest_word: Int | fore
 
 pub Rival is Json
 
+// This is what the New game dialog and the README tell the player. A rival who looks two turns
+// ahead reads three of the forecast, since that starts with this one.
+pub proof fn rivals_are_as_described(rival: Rival) {
+  claim (rival.vocabulary == :full) == (rival == :granny)
+  claim match rival {
+    :pip => rival.longest_word == 4 and rival.foresight == 1
+    :maud => rival.longest_word == 4 and rival.foresight == 1 + 1
+    :silas => rival.longest_word == 6 and rival.foresight == 1 + 2
+    :granny => rival.longest_word == words.longest and rival.foresight == forecast_turns
+  }
+}
+
 // How much a coin counts on each turn of the forecast. One that's far off counts for less, since
 // its field may be taken before the shadow gets there.
 const weights = [5, 5, 4, 2, 1]

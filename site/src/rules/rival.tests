@@ -36,6 +36,36 @@ test "Pip sees only where the shadow is now" {
   expect Rival.maud.choose(outlook) == [41, 48, 54]
 }
 
+fn words_played_by(rival: Rival) -> Text {
+  samples = ["oak", "farm", "plant", "garden", "harvest", "harvests", "ague"]
+  samples.filter(word => rival.choose(lone_word(word)).size == word.size).join(" ")
+}
+
+test words_played_by {
+  :pip    => "oak farm"
+  :maud   => "oak farm"
+  :silas  => "oak farm plant garden"
+  :granny => "oak farm plant garden harvest harvests ague"
+}
+
+// The turns of the forecast on which sending the kingdom south, and not north, changes a rival's
+// word.
+fn turns_heeded_by(rival: Rival) -> List<Int> {
+  [0, 1, 2, 3, 4].filter(ahead => {
+    var north = orchard([28; 5]), south = orchard([28; 5])
+    north.forecast[ahead] = 15
+    south.forecast[ahead] = 47
+    rival.choose(north) != rival.choose(south)
+  })
+}
+
+test turns_heeded_by {
+  :pip    => [0]
+  :maud   => [0, 1]
+  :silas  => [0, 1, 2]
+  :granny => [0, 1, 2, 3, 4]
+}
+
 test "a rival would rather take the player's field than an empty one, or one of its own" {
   // The shadow will reach one field of each word, so the first would win the tie.
   var outlook = orchard([30, 31, 32])
