@@ -30,6 +30,11 @@ pub type Game {
   // Every coin in a purse is in the ledger.
   claim @purses.player == @turns.sum(turn => turn.tax.player)
   claim @purses.rival == @turns.sum(turn => turn.tax.rival)
+  // The player goes first, the families alternate, and no word is played twice.
+  claim every i, turn in @turns { (turn.family == :player) == (i % 2 == 0) }
+  claim every i, turn in @turns {
+    turn.fields.is_empty() or every earlier in 0..i { @turns[earlier].word != turn.word }
+  }
 
 // The same valley number always gives the same first letters and the same route. So they're drawn
 // by Rng's `below` and `float`, which Stet keeps the same from one release to the next. It doesn't

@@ -13,9 +13,20 @@ const arrival: Plot = 14
 const greatest_lean = 4
 const fewest_plots = 19
 
+// Whether the kingdom moves by just one plot each turn, and always shades seven fields.
+spec fn drifts(route: [Plot]) -> Bool {
+  every turn, kingdom in route {
+    (turn == 0 or valley.touches(route[turn - 1], kingdom))
+      and is_field(kingdom)
+      and valley.neighbors(kingdom).count(is_field) == 6
+  }
+}
+
 // A route that sees much of the valley, and favors neither side of it.
 pub fn plan(edit rng: Rng) -> List<Plot> {
   claim result.size == turn_count
+  claim drifts(result)
+  claim -4 <= result.sum(plot => valley.spot(plot).column) <= 4
 
   loop {
     route = wander(edit rng)
@@ -30,9 +41,13 @@ fn is_fair(route: [Plot]) -> Bool {
 
 // The kingdom is too heavy to turn sharply, so this ends early if it drifts into a corner.
 fn wander(edit rng: Rng) -> List<Plot> {
+  claim drifts(result)
+
   var route: List<Plot> = [arrival]
   var heading = if rng.float() < 0.5 { Direction.southeast } else { Direction.southwest }
   while route.size < turn_count {
+    invariant drifts(route)
+
     ways = ways_on(route[route.size - 1], heading)
     if ways.is_empty() { break }
     (direction, plot) = ways[rng.below(ways.size)]
@@ -44,6 +59,10 @@ fn wander(edit rng: Rng) -> List<Plot> {
 }
 
 fn ways_on(from: Plot, heading: Direction) -> List<(Direction, Plot)> {
+  claim every way in result {
+    valley.touches(from, way.1) and is_field(way.1) and casts_whole_shadow(way.1)
+  }
+
   var ways = List<(Direction, Plot)>()
   for veer in -1..=1 {
     direction = Direction.all[(Int(heading) + veer).floor_mod(6)]
@@ -54,4 +73,8 @@ fn ways_on(from: Plot, heading: Direction) -> List<(Direction, Plot)> {
   ways
 }
 
-fn casts_whole_shadow(kingdom: Plot) -> Bool { valley.neighbors(kingdom).count(is_field) == 6 }
+fn casts_whole_shadow(kingdom: Plot) -> Bool {
+  claim if result { is_field(kingdom) } by { cases kingdom }
+
+  valley.neighbors(kingdom).count(is_field) == 6
+}
