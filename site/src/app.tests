@@ -58,14 +58,22 @@ test "a word that can't be claimed says why, and costs no turn" {
   expect tab.is_visible("Turn 1 of 24")
 }
 
-test "the player can't spell or pass during the rival's turn" {
+test "the player can't spell, pass or take a hint during the rival's turn" {
   tab = first_game()
   click_fields(tab, teeth)
   tab.click("Pass")
-  expect tab.is_disabled("Pass")
+  expect tab.is_disabled("Pass") and tab.is_disabled("Hint (3)")
   tab.click(field(28))
   wait_for_turn(tab, 3)
   expect word(tab) == "" and tab.count(css(".soil.player")) == 4
+}
+
+test "a rival that has no word passes, and the game goes on" {
+  tab = first_game()
+  tab.store(:local, "shadow-tax", `{"valley_number":4573}`)
+  tab.click("Pass")
+  wait_for_turn(tab, 3)
+  expect advice(tab) == "Pip passed. Your turn."
 }
 
 test "a coin falls on each taxed field, and nothing can be played meanwhile" {
@@ -107,6 +115,13 @@ test "there are three hints, and seeing one again is free" {
 
   tab.reload()
   expect tab.is_disabled("Hint (0)")
+}
+
+test "the hint is IRONS, though AILERONS is worth more, since that isn't an everyday word" {
+  tab = first_game()
+  tab.store(:local, "shadow-tax", `{"valley_number":2}`)
+  tab.click("Hint (3)")
+  expect word(tab) == "IRONS"
 }
 
 test "the hint is a rare word in a valley that opens with no everyday one" {

@@ -1,6 +1,6 @@
 import json
 import test_tabs { BrowserTab, css, wait }
-import ../helpers { first_game, purses, type_word, word }
+import ../helpers { finished_game, first_game, purses, type_word, word }
 import ../rules/game { Game }
 import ../rules/record { Record, ValleyNumber }
 import ../rules/rival { Rival }
@@ -66,4 +66,19 @@ test "equal purses are announced as a tie, until another tab starts a new game" 
   expect tab.texts(css("#verdict")) == ["It’s a tie, at 3 each."]
   tab.store(:local, "shadow-tax", json.encode(Record {}))
   expect tab.count(css("#verdict")) == 0
+}
+
+test "a tie earns no badge" {
+  tab = after_only_passes(2)
+  tab.click("Play again")
+  expect tab.count(css(".rivals label")) == 4 and tab.count(css(".badge")) == 0
+}
+
+test "a win earns the badge of the rival who lost, and the next game has all its hints" {
+  tab = first_game()
+  tab.store(:local, "shadow-tax", finished_game)
+  tab.click("Play again")
+  expect tab.texts(css(".rivals label:has(.badge) b")) == ["Silas"]
+  tab.click("Start")
+  expect tab.is_enabled("Hint (3)")
 }

@@ -28,6 +28,8 @@ test "a rival heads for wherever the forecast says that the shadow is going" {
 test "a rival that can't reach the shadow moves toward it" {
   expect Rival.pip.choose(orchard([12])) == [24, 16, 9]
   expect Rival.pip.choose(orchard([44])) == [41, 48, 54]
+  expect Rival.granny.choose(orchard([12, 19, 28, 36, 44])) == [41, 48, 54]
+  expect Rival.maud.choose(orchard([12, 19, 28, 36, 44])) == [24, 16, 9]
 }
 
 test "Pip sees only where the shadow is now" {

@@ -17,3 +17,18 @@ test "typing takes the richest way to spell a word, unless its start was picked 
   expect after_typing(outlook, [12, 19], "t") == [12, 19, 28]
   expect after_typing(outlook, [], "weqt").size == 2
 }
+
+test "of two ways that gain as much, typing takes the one that costs the other family" {
+  var letters = List.filled(valley.plot_count, Char('q'))
+  for i, field in [27, 28, 20, 37] { letters[field] = Char("oakk"[i]) }
+  var outlook = Outlook {
+    land: land.Land(letters),
+    mover: :player,
+    forecast: [31, 30, 29],
+    played: [],
+  }
+
+  expect after_typing(outlook, [], "oak") == [27, 28, 20]
+  outlook.land.grant([37], :rival)
+  expect after_typing(outlook, [], "oak") == [27, 28, 37]
+}

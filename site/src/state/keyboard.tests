@@ -56,3 +56,12 @@ test "a word stops at eight letters" {
   type_word(tab, "m")
   expect word(tab) == "SEEFGDEA"
 }
+
+test "a word of eight letters can be typed and claimed" {
+  tab = first_game()
+  tab.store(:local, "shadow-tax", `{"valley_number":2}`)
+  type_word(tab, "ailerons")
+  tab.press("enter")
+  wait_for_turn(tab, 2)
+  expect tab.texts(css(".ledger b")) == ["AILERONS"]
+}
