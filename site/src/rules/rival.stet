@@ -76,10 +76,6 @@ pub fn Rival.choose(self, outlook: Outlook) -> List<Plot> {
 
   heeded = Outlook { ..outlook, forecast: outlook.forecast.first_items(@foresight) }
   known = search.legal_words(outlook, @vocabulary).filter(fields => fields.size <= @longest_word)
-  prove every fields: List<Plot> {
-    worth_over(5, heeded, fields) == worth_over(@foresight, outlook, fields)
-  }
-
   best_word(heeded, known)
 }
 

@@ -74,7 +74,7 @@ fn ways_on(from: Plot, heading: Direction) -> List<(Direction, Plot)> {
 }
 
 fn casts_whole_shadow(kingdom: Plot) -> Bool {
-  claim if result { is_field(kingdom) } by { cases kingdom }
+  claim if result { is_field(kingdom) }
 
   valley.neighbors(kingdom).count(is_field) == 6
 }

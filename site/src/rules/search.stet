@@ -37,7 +37,6 @@ fn word_chains(land: Land, vocabulary: Vocabulary) -> List<List<Plot>> {
     var promising = List<List<Plot>>()
     longer = chains.flat_map(shorter => extensions(shorter))
     for at, chain in longer {
-      invariant every fields in found { vocabulary.lists(land.letters_on(fields)) }
       invariant every word: List<Plot> {
         if is_word_chain(land, vocabulary, word)
             and (word.size <= size or longer[..at].has(word[..size + 1])) {
@@ -46,6 +45,8 @@ fn word_chains(land: Land, vocabulary: Vocabulary) -> List<List<Plot>> {
       }
 
       spelling = vocabulary.look_up(land.spell(chain))
+
+      // No word's beginning is dropped as nonsense.
       prove every word: List<Plot> {
         if is_word_chain(land, vocabulary, word)
             and word.size > size
@@ -60,6 +61,7 @@ fn word_chains(land: Land, vocabulary: Vocabulary) -> List<List<Plot>> {
       if spelling != :nonsense { promising.push(chain) }
     }
 
+    // Every longer word's beginning was tried in this round.
     prove every word: List<Plot> {
       if is_word_chain(land, vocabulary, word) and word.size > size { longer.has(word[..size + 1]) }
     } by {

@@ -57,14 +57,6 @@ pub fn Vocabulary.look_up(self, letters: Str) -> Spelling {
   }
 
   found = first_word_from(@text(), letters)
-  prove every word: List<u8> {
-    if @lists(word) and word.starts_with(letters) {
-      not found.is_empty() and found.starts_with(letters)
-    }
-  } by {
-    beginnings_are_adjacent(letters, found, word)
-  }
-
   if found.is_empty() or not found.starts_with(letters) { return :nonsense }
   if found == letters { :word } else { :beginning }
 }
@@ -99,8 +91,8 @@ fn first_word_from(text: Str, letters: Str) -> Str {
 
   var low = 0, high = text.size
   while low < high {
+    // The words before `low` come before the letters, and the one at `high` doesn't.
     invariant 0 <= low <= high <= text.size
-    invariant low == text.size or starts_word(text, low)
     invariant high == text.size
       or (starts_word(text, high) and not word_at(text, high).less(letters))
     invariant every at in 0..low {

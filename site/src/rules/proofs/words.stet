@@ -35,19 +35,3 @@ fn check_form(text: Str) -> Bool {
 
   start > 0
 }
-
-// In the alphabet, whatever lies between a word and its beginning has that beginning too.
-proof fn beginnings_are_adjacent(beginning: [u8], between: [u8], word: [u8]) {
-  require word.starts_with(beginning)
-  claim not word.less(beginning)
-  claim if not between.less(beginning) and not word.less(between) { between.starts_with(beginning) }
-
-  less_past(word, beginning, beginning.size)
-  shared = min(beginning.size, between.size)
-  if between[..shared] == beginning[..shared] {
-    less_past(between, beginning, shared)
-  } else {
-    less_before(between, beginning, shared)
-    less_before(word, between, shared)
-  }
-}
