@@ -16,11 +16,14 @@ const fewest_plots = 19
 // Whether the kingdom moves by just one plot each turn, and always shades seven fields.
 spec fn drifts(route: [Plot]) -> Bool {
   every turn, kingdom in route {
-    (turn == 0 or valley.touches(route[turn - 1], kingdom))
-      and is_field(kingdom)
-      and valley.neighbors(kingdom).count(is_field) == 6
+    (turn == 0 or valley.touches(route[turn - 1], kingdom)) and inner_plots.has(kingdom)
   }
 }
+
+// The plots from which the kingdom shades seven fields.
+const inner_plots: List<Plot> = valley.plots.filter(kingdom => {
+  valley.plots.count(plot => is_field(plot) and valley.is_shaded(plot, kingdom)) == 7
+})
 
 // A route that sees much of the valley, and favors neither side of it.
 pub fn plan(edit rng: Rng) -> List<Plot> {
@@ -59,9 +62,7 @@ fn wander(edit rng: Rng) -> List<Plot> {
 }
 
 fn ways_on(from: Plot, heading: Direction) -> List<(Direction, Plot)> {
-  claim every way in result {
-    valley.touches(from, way.1) and is_field(way.1) and casts_whole_shadow(way.1)
-  }
+  claim every way in result { valley.touches(from, way.1) and inner_plots.has(way.1) }
 
   var ways = List<(Direction, Plot)>()
   for veer in -1..=1 {
@@ -74,7 +75,7 @@ fn ways_on(from: Plot, heading: Direction) -> List<(Direction, Plot)> {
 }
 
 fn casts_whole_shadow(kingdom: Plot) -> Bool {
-  claim if result { is_field(kingdom) }
+  claim if result { inner_plots.has(kingdom) }
 
   valley.neighbors(kingdom).count(is_field) == 6
 }
