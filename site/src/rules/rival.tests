@@ -163,3 +163,9 @@ test "the search finds just the words that could be typed and claimed" {
     expect found.has(word) == (typed.size == word.size and outlook.refusal(typed) is none)
   }
 }
+
+test "Granny doesn't answer a pass with a slur" {
+  var game = Game(each(4669, 15213))
+  game.play([])
+  expect game.land.spell(Rival.granny.choose(game.outlook())) is not "wog" | "wops"
+}
