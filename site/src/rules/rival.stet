@@ -64,6 +64,7 @@ spec fn swing(land: Land, mover: Family, fields: [Plot], kingdom: Plot) -> Int {
 // The fields of the word that this rival values most. It has none if the rival has to pass.
 pub fn Rival.choose(self, outlook: Outlook) -> List<Plot> {
   claim result.is_empty() or outlook.refusal(result) is none
+  claim result.is_empty() or not words.is_offensive(outlook.land.spell(result))
 
   // It keeps to its own words, passes only if it has none, and takes the best of them.
   claim result.is_empty() or @can_play(outlook, result)
@@ -82,6 +83,7 @@ pub fn Rival.choose(self, outlook: Outlook) -> List<Plot> {
 // A word to suggest to the player. It's an everyday one if possible, and empty if there's none.
 pub fn hint(outlook: Outlook) -> List<Plot> {
   claim result.is_empty() or outlook.refusal(result) is none
+  claim result.is_empty() or not words.is_offensive(outlook.land.spell(result))
 
   // The player is never told to pass while there's a word to claim.
   claim every other: List<Plot> {

@@ -164,6 +164,17 @@ test "the search finds just the words that could be typed and claimed" {
   }
 }
 
+const offensive_words: Str = embed "words/offensive.txt"
+
+test "neither a rival nor a hint spells an offensive word, even if it's the only one" {
+  set_time_limit(120s)
+  for word in offensive_words.words() {
+    outlook = lone_word(word)
+    expect outlook.land.spell(hint(outlook)) != word
+    expect Rival.all.all(rival => outlook.land.spell(rival.choose(outlook)) != word)
+  }
+}
+
 test "Granny doesn't answer a pass with a slur" {
   var game = Game(each(4669, 15213))
   game.play([])

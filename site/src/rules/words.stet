@@ -12,6 +12,11 @@ const everyday_text: Str = embed "words/everyday.txt"
 const full_list = WordList(full_text)
 const everyday_list = WordList(everyday_text)
 
+// The full list's slurs and obscenities, which the computer never spells. They stay in that list,
+// since a saved game may have played one.
+const offensive_text: Str = embed "words/offensive.txt"
+const offensive_words: Set<Text> = Set.of(offensive_text.words().list().map(word => "{word}"))
+
 type WordList { text: Str }
   claim is_well_formed(@text)
 
@@ -66,6 +71,8 @@ pub fn is_word(letters: Str) -> Bool {
 
   Vocabulary.full.look_up(letters) == :word
 }
+
+pub fn is_offensive(word: Str) -> Bool { offensive_words.has(word) }
 
 fn Vocabulary.text(self) -> Str {
   claim is_well_formed(result)

@@ -20,6 +20,12 @@ test "names, abbreviations and two-letter words aren't built in" {
   expect not is_word(each("london", "mph", "xiv", "at"))
 }
 
+test "each offensive word is in the full list, and isn't an everyday one" {
+  for word in offensive_text.words() {
+    expect is_offensive(word) and is_word(word) and Vocabulary.everyday.look_up(word) != :word
+  }
+}
+
 test "each list is in order, and has only words of the right length" {
   vocabulary = each(Vocabulary.everyday, Vocabulary.full)
   all = listed(vocabulary)
