@@ -137,7 +137,7 @@ test "with no word to claim, the hint is free and says to pass" {
   tab = first_game()
   tab.store(:local, "shadow-tax", `{"valley_number":23292}`)
   tab.click("Hint (3)")
-  expect tab.is_visible("There’s no word that you can claim, so you’ll have to pass.")
+  expect tab.is_visible("There’s no word to suggest, so you may have to pass.")
   expect word(tab) == "" and tab.is_visible("Hint (3)")
 }
 

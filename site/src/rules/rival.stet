@@ -37,9 +37,21 @@ const weights = [5, 5, 4, 2, 1]
 claim weights.size == forecast_turns and every weight in weights { weight > 0 }
 claim every ahead in 1..weights.size { weights[ahead] <= weights[ahead - 1] }
 
-// Whether the mover may claim this word, and it's one that this rival would think of.
+// Whether the mover may claim this word, and it's one that the computer is willing to spell.
+spec fn is_decent(outlook: Outlook, vocabulary: Vocabulary, fields: [Plot]) -> Bool {
+  is_playable(outlook, vocabulary, fields) and not words.is_offensive(outlook.land.spell(fields))
+}
+
+fn decent_words(outlook: Outlook, vocabulary: Vocabulary) -> List<List<Plot>> {
+  claim every fields: List<Plot> { result.has(fields) == is_decent(outlook, vocabulary, fields) }
+
+  search.legal_words(outlook, vocabulary)
+    .filter(fields => not words.is_offensive(outlook.land.spell(fields)))
+}
+
+// Whether this is a decent word that this rival would think of.
 spec fn Rival.can_play(self, outlook: Outlook, fields: [Plot]) -> Bool {
-  is_playable(outlook, @vocabulary, fields) and fields.size <= @longest_word
+  is_decent(outlook, @vocabulary, fields) and fields.size <= @longest_word
 }
 
 // What a word is worth over the first turns of the forecast.
@@ -76,7 +88,7 @@ pub fn Rival.choose(self, outlook: Outlook) -> List<Plot> {
   }
 
   heeded = Outlook { ..outlook, forecast: outlook.forecast.first_items(@foresight) }
-  known = search.legal_words(outlook, @vocabulary).filter(fields => fields.size <= @longest_word)
+  known = decent_words(outlook, @vocabulary).filter(fields => fields.size <= @longest_word)
   best_word(heeded, known)
 }
 
@@ -85,30 +97,27 @@ pub fn hint(outlook: Outlook) -> List<Plot> {
   claim result.is_empty() or outlook.refusal(result) is none
   claim result.is_empty() or not words.is_offensive(outlook.land.spell(result))
 
-  // The player is never told to pass while there's a word to claim.
+  // The player is never told to pass while there's a decent word to claim.
   claim every other: List<Plot> {
-    if is_playable(outlook, :full, other) { not result.is_empty() }
+    if is_decent(outlook, :full, other) { not result.is_empty() }
   }
 
   // It's the best everyday word, or if there's none, the best of them all.
   claim every other: List<Plot> {
-    if is_playable(outlook, :everyday, other) {
-      is_playable(outlook, :everyday, result)
+    if is_decent(outlook, :everyday, other) {
+      is_decent(outlook, :everyday, result)
         and worth_over(5, outlook, other) <= worth_over(5, outlook, result)
     }
   }
 
-  claim is_playable(outlook, :everyday, result) or every other: List<Plot> {
-    if is_playable(outlook, :full, other) {
+  claim is_decent(outlook, :everyday, result) or every other: List<Plot> {
+    if is_decent(outlook, :full, other) {
       worth_over(5, outlook, other) <= worth_over(5, outlook, result)
     }
   }
 
-  everyday = search.legal_words(outlook, :everyday)
-  best_word(
-    outlook,
-    if everyday.is_empty() { search.legal_words(outlook, :full) } else { everyday },
-  )
+  everyday = decent_words(outlook, :everyday)
+  best_word(outlook, if everyday.is_empty() { decent_words(outlook, :full) } else { everyday })
 }
 
 // Of two words that are worth as much, the better one gets nearer to the kingdom, or else is

@@ -180,3 +180,9 @@ test "Granny doesn't answer a pass with a slur" {
   game.play([])
   expect game.land.spell(Rival.granny.choose(game.outlook())) is not "wog" | "wops"
 }
+
+test "an offensive word gives way to a lesser one, but is still legal for a saved game" {
+  outlook = lone_word("welsher")
+  expect outlook.refusal([42, 41, 40, 39, 38, 37, 36]) is none
+  expect outlook.land.spell(Rival.granny.choose(outlook)) == "slew"
+}

@@ -51,7 +51,7 @@ pub fn take_hint() {
   if not session.allows_hint { return }
   hint = rival.hint(session.outlook)
   if hint.is_empty() {
-    return toasts.show("There’s no word that you can claim, so you’ll have to pass.")
+    return toasts.show("There’s no word to suggest, so you may have to pass.")
   }
 
   if not session.spend_hint() { return }
