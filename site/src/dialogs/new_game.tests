@@ -31,6 +31,16 @@ test "a bad valley number, or Cancel, leaves the game alone" {
   expect word(tab) == ""
 }
 
+test "a tab that hasn't heard of a game warns of it before Start ends it" {
+  tab = first_game()
+  tab.store(:local, "shadow-tax", `{"moves":[[28,19,20,13,14],[]]}`, is_heard: false)
+  start(tab, "Maud", "7")
+  expect purses(tab) == ["5", "0"]
+  expect tab.is_visible("Starting will end the game that you’re playing.")
+  tab.click("Start")
+  expect tab.is_visible("valley 7") and tab.texts(css(".purse .name")) == ["You", "Maud"]
+}
+
 test "nothing of an unfinished round leaks into a new game" {
   set_time_limit(120s)
   tab = first_game()
