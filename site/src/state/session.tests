@@ -1,5 +1,7 @@
+import json
 import test_tabs { css, open_tab, wait }
 import ../helpers { click_fields, finished_game, first_game, purses, teeth, wait_for_turn, word }
+import ../rules/record { Record }
 
 with test_tabs
 
@@ -51,6 +53,38 @@ test "a tab that hasn't heard of a new game doesn't charge it for the old game's
   expect word(tab) == "" and tab.is_visible("valley 7")
   tab.click("Hint (3)")
   expect tab.count(css(".trail.is-word")) == 1 and tab.is_visible("Hint (2)")
+}
+
+// Every way in which the page saves a game.
+type Saving = word | pass | hint | rivals_move | new_game
+
+test "whatever a tab does, it leaves alone a saved game that it hasn't shown" {
+  set_time_limit(120s)
+  tab = first_game()
+  saving = each(Saving.word, :pass, :hint, :rivals_move, :new_game)
+  unseen = each(Record { moves: [[], []] }, Record { valley_number: 7, hinted_turns: [0] })
+  if saving == :rivals_move { tab.click("Pass") }
+  tab.store(:local, "shadow-tax", json.encode(unseen), is_heard: false)
+  match saving {
+    :word => {
+      click_fields(tab, teeth)
+      tab.click("Claim")
+    }
+    :pass => tab.click("Pass")
+    :hint => tab.click("Hint (3)")
+    :rivals_move => {}
+    :new_game => {
+      tab.click("New game")
+      tab.click("Start")
+    }
+  }
+
+  wait(10s)
+  expect tab.stored(:local, "shadow-tax") == json.encode(unseen)
+
+  // It has caught up, so the next try will work.
+  expect tab.is_visible("valley {unseen.valley_number}")
+  expect tab.is_visible("Turn {unseen.moves.size + 1} of 24")
 }
 
 test "a saved game is played up to its first illegal move, and goes on from there" {
