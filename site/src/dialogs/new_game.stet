@@ -1,5 +1,6 @@
 // Asks for a rival and a valley.
 import widgets/dialog { Dialog }
+import widgets/toasts
 import ../rules/record { ValleyNumber, valley_count }
 import ../rules/rival { Rival }
 import ../state/session
@@ -11,8 +12,11 @@ pub view NewGame() {
   var valley_number: ValleyNumber? = none
 
   fn start() {
-    session.start(@chosen, @valley_number else (1 + Random.below(valley_count)))
-    dialogs.close()
+    if session.start(@chosen, @valley_number else (1 + Random.below(valley_count))) {
+      dialogs.close()
+    } else {
+      toasts.show("The game has changed in another tab. Press Start again to replace it.")
+    }
   }
 
   <Dialog aria-labelledby="new-game-title" on.close={dialogs.close()}>

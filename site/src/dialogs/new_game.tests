@@ -37,8 +37,22 @@ test "a tab that hasn't heard of a game warns of it before Start ends it" {
   start(tab, "Maud", "7")
   expect purses(tab) == ["5", "0"]
   expect tab.is_visible("Starting will end the game that you’re playing.")
+  expect tab.is_visible("The game has changed in another tab. Press Start again to replace it.")
   tab.click("Start")
   expect tab.is_visible("valley 7") and tab.texts(css(".purse .name")) == ["You", "Maud"]
+}
+
+test "a game can be started when the last can't be read, or nothing can be saved" {
+  tab = seventh_turn()
+  if each(true, false) {
+    tab.store(:local, "shadow-tax", "junk")
+  } else {
+    tab.set_storage_full(true)
+    tab.click("Pass")
+  }
+
+  start(tab, "Maud", "7")
+  expect tab.is_visible("valley 7") and tab.is_visible("Turn 1 of 24")
 }
 
 test "nothing of an unfinished round leaks into a new game" {

@@ -92,6 +92,19 @@ pub fn Record.add_move(edit self, fields: [Plot], seen: Record) -> Bool {
   true
 }
 
+// Starts a game that was asked for while looking at `seen`. Returns false if another tab has
+// changed the game since, so that nobody ends a game without being warned of it.
+pub fn Record.start_over(edit self, rival: Rival, valley_number: ValleyNumber, seen: Record) -> Bool {
+  claim result == (old self == seen)
+  claim if not result { identical(self, old self) }
+  claim if result { @rival == rival and @valley_number == valley_number }
+  claim if result { @moves.is_empty() and @hinted_turns.is_empty() }
+
+  if self != seen { return false }
+  self = Record { valley_number, rival }
+  true
+}
+
 pub fn Record.hints_left(self) -> Int { max(0, hints_per_game - @hinted_turns.size) }
 
 // It costs nothing to see the same turn's hint again.

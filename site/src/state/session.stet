@@ -35,9 +35,12 @@ pub live is_players_turn = @awaits_move and @game.mover() == :player
 pub live is_rivals_turn = @awaits_move and @game.mover() == :rival
 pub live allows_hint = @is_players_turn and @record.allows_hint(@game.turns.size)
 
-pub fn start(against: Rival, valley_number: ValleyNumber) {
-  @saved.set(Record { valley_number, rival: against })
+// Returns false if another tab has changed the game, which this one now shows.
+pub fn start(against: Rival, valley_number: ValleyNumber) -> Bool {
+  seen = @record
+  is_started = @saved.change(it => it.start_over(against, valley_number, seen))
   interrupt()
+  is_started
 }
 
 // Returns false if the hint mustn't be shown.
