@@ -1,5 +1,7 @@
+import json
 import test_tabs { BrowserTab, css }
 import ../helpers { click_fields, first_game, seventh_turn, teeth, wait_for_turn }
+import ../rules/record { Record }
 
 with test_tabs
 
@@ -34,6 +36,18 @@ test "next turn's shadow is outlined, unless the pointer is on another turn" {
   tab.click("Pass")
   wait_for_turn(tab, 2)
   expect transform(tab, ".coming") == "translate(246 440)"
+}
+
+fn after_passes(tab: BrowserTab, turns: Int) {
+  tab.store(:local, "shadow-tax", json.encode(Record { moves: List.filled(turns, []) }))
+}
+
+test "next turn's shadow is outlined again when the forecast shrinks from under the pointer" {
+  tab = first_game()
+  after_passes(tab, 19)
+  tab.hover(css(".day:nth-child(5)"))
+  wait_for_turn(tab, 21)
+  expect tab.texts(css(".outlined .when")) == ["+1"] and tab.count(css(".coming")) == 1
 }
 
 test "the forecast shows what a word would take from the rival" {
