@@ -50,6 +50,19 @@ test "next turn's shadow is outlined again when the forecast shrinks from under 
   expect tab.texts(css(".outlined .when")) == ["+1"] and tab.count(css(".coming")) == 1
 }
 
+test "whichever map was being looked at as a game ended, the next outlines next turn's shadow" {
+  set_time_limit(120s)
+  tab = first_game()
+  day = css(".day:nth-child({each(1..=5)})")
+  if each(true, false) { tab.hover(day) } else { tab.focus(day) }
+  after_passes(tab, 24)
+  tab.press("escape")
+  tab.hover(css("h1"))
+  after_passes(tab, 0)
+  expect tab.texts(css(".outlined .when")) == ["+1"]
+  expect transform(tab, ".coming") == "translate(284 380)"
+}
+
 test "the forecast shows what a word would take from the rival" {
   tab = seventh_turn()
   expect tab.texts(css(".tax .rival")) == ["1", "0", "1", "3", "2"]
