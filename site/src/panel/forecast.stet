@@ -11,6 +11,13 @@ const whole_valley = layout.area(plots)
 // How many turns ahead the shadow is outlined in the valley.
 pub var outlined = next_turn
 
+// The maps go as the harvest nears, and one that's gone never hears the pointer or the focus leave.
+task forget_removed_day {
+  run while @outlined >= session.outlook.forecast.size
+
+  @outlined = next_turn
+}
+
 pub view Forecast() {
   <section aria-labelledby="forecast-title">
     <h2 id="forecast-title">
