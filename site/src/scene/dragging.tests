@@ -42,6 +42,16 @@ test "a drag from anywhere but the last letter begins a new word" {
   expect word(tab) == "WET"
 }
 
+test "a drag that runs on past eight letters keeps them" {
+  tab = first_game()
+  tab.resize(1200, 700)
+  move_over(tab, [18])
+  tab.pointer_down()
+  move_over(tab, [19, 20, 21, 22, 23, 24, 25, 33, 41])
+  tab.pointer_up()
+  expect word(tab) == "SEEFGDEA"
+}
+
 test "a touch that's interrupted keeps its letters, and the next tap still counts" {
   tab = open_blank_tab()
   tab.add_touch_screen()
