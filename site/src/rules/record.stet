@@ -94,7 +94,12 @@ pub fn Record.add_move(edit self, fields: [Plot], seen: Record) -> Bool {
 
 // Starts a game that was asked for while looking at `seen`. Returns false if another tab has
 // changed the game since, so that nobody ends a game without being warned of it.
-pub fn Record.start_over(edit self, rival: Rival, valley_number: ValleyNumber, seen: Record) -> Bool {
+pub fn Record.start_over(
+  edit self,
+  rival: Rival,
+  valley_number: ValleyNumber,
+  seen: Record,
+) -> Bool {
   claim result == (old self == seen)
   claim if not result { identical(self, old self) }
   claim if result { @rival == rival and @valley_number == valley_number }
