@@ -11,8 +11,23 @@ pub fn after_tap(chain: [Plot], field: Plot) -> List<Plot> {
   if chain.last() == field { chain[..chain.size - 1] } else { ending_at(chain, field) }
 }
 
+// A drag that reaches a field may go back to it or on to it, but never starts again.
+pub fn after_drag(chain: [Plot], field: Plot) -> List<Plot> {
+  // Letters are lost only by going back over the word.
+  claim if chain.has(field) {
+    chain.starts_with(result) and result.last() == field
+  } else {
+    result.starts_with(chain)
+  }
+
+  claim if can_extend(chain, field) { result == chain + [field] }
+  claim if is_chain(chain) and is_field(field) { is_chain(result) }
+
+  ending_at(chain, field)
+}
+
 // Goes back to a field or on to it, or starts again there if it's too far away.
-pub fn ending_at(chain: [Plot], field: Plot) -> List<Plot> {
+fn ending_at(chain: [Plot], field: Plot) -> List<Plot> {
   claim result.last() == field
 
   if chain.find(field) is some(at) { return chain[..at + 1] }

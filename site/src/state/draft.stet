@@ -37,7 +37,7 @@ pub fn drag_from(field: Plot) {
   if @fields.last() != field { pick([field]) }
 }
 
-pub fn drag_to(field: Plot) { pick(tracing.ending_at(@fields, field)) }
+pub fn drag_to(field: Plot) { pick(tracing.after_drag(@fields, field)) }
 
 pub fn type_letter(letter: Str) {
   if session.is_players_turn and @letters.size < words.longest { @typed += letter }
