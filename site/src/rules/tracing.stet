@@ -23,7 +23,7 @@ pub fn after_drag(chain: [Plot], field: Plot) -> List<Plot> {
   claim if can_extend(chain, field) { result == chain + [field] }
   claim if is_chain(chain) and is_field(field) { is_chain(result) }
 
-  ending_at(chain, field)
+  if chain.has(field) or can_extend(chain, field) { ending_at(chain, field) } else { chain }
 }
 
 // Goes back to a field or on to it, or starts again there if it's too far away.
