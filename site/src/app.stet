@@ -10,6 +10,9 @@ import ./panel/word_bar { WordBar }
 import ./scene/scene { Scene }
 import ./state/keyboard
 import ./state/session
+import ./state/speaker { Speaker, WebAudio }
+
+with Speaker = WebAudio {}
 
 const config = site.Config { base: "./" }
 
