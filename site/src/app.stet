@@ -10,9 +10,13 @@ import ./panel/word_bar { WordBar }
 import ./scene/scene { Scene }
 import ./state/keyboard
 import ./state/session
+import ./state/sound
 import ./state/speaker { Speaker, WebAudio }
 
 with Speaker = WebAudio {}
+
+// Every note goes through `ring`, whose claims say when one may sound.
+claim never uses Speaker.play except [sound.ring]
 
 const config = site.Config { base: "./" }
 
