@@ -41,5 +41,5 @@ fn ring(frequency: F64, delay: F64 = 0.0) {
   // No note is left waiting for the browser to allow it.
   claim before Speaker.play(_, _) { last Speaker.is_allowed() returned true }
 
-  if @is_on { Speaker.play(frequency, delay) }
+  if @is_on and Speaker.is_allowed() { Speaker.play(frequency, delay) }
 }
