@@ -40,6 +40,8 @@ pub type Game {
 // by Rng's `below` and `float`, which Stet keeps the same from one release to the next. It doesn't
 // promise that of `chance` or `choice`.
 pub fn Game.new(valley_number: Int) -> Game {
+  claim result.turns.is_empty() and route.drifts(result.route)
+
   var rng = random.new(valley_number)
   letters = sowing.sow(edit rng)
   planned = route.plan(edit rng)

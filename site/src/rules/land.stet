@@ -25,12 +25,13 @@ pub fn is_field(plot: Plot) -> Bool {
 // never used.
 pub type Land { pub readonly letters: List<Char>, pub readonly owners: List<Family?> }
   claim @letters.size == plot_count and @owners.size == plot_count
+  claim every letter in @letters { letter is 'a'..='z' }
   // Neither family can be driven out of the valley.
   claim @owners[valley.west_end] == Family.player and @owners[valley.east_end] == Family.rival
 
 // Each family starts with its farmhouse and the three fields beside it.
 pub fn Land.new(take letters: List<Char>) -> Land {
-  require letters.size == plot_count
+  require letters.size == plot_count and letters.all(letter => letter is 'a'..='z')
 
   var owners = List.filled_by(plot_count, plot => first_owner(plot))
   owners[valley.west_end] = :player

@@ -14,7 +14,7 @@ const greatest_lean = 4
 const fewest_plots = 19
 
 // Whether the kingdom moves by just one plot each turn, and always shades seven fields.
-spec fn drifts(route: [Plot]) -> Bool {
+pub spec fn drifts(route: [Plot]) -> Bool {
   every turn, kingdom in route {
     (turn == 0 or valley.touches(route[turn - 1], kingdom)) and inner_plots.has(kingdom)
   }

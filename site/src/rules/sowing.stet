@@ -13,7 +13,7 @@ const most_awkward_letters = 2
 
 // Letters for the whole valley.
 pub fn sow(edit rng: Rng) -> List<Char> {
-  claim result.size == plot_count
+  claim result.size == plot_count and every letter in result { letter is 'a'..='z' }
 
   var letters = List.filled(plot_count, Char(' '))
 
@@ -27,7 +27,7 @@ pub fn sow(edit rng: Rng) -> List<Char> {
 
 // A letter to replace the one on a plot. It matches a neighbor's only if English often doubles it.
 pub fn new_letter(letters: [Char], plot: Plot, edit rng: Rng) -> Char {
-  claim result != letters[plot]
+  claim result != letters[plot] and result is 'a'..='z'
 
   around = valley.neighbors(plot).map(neighbor => letters[neighbor])
   bag = if rng.float() < vowel_chance(around.count(is_vowel)) { vowels } else { consonants }
