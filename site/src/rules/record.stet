@@ -93,7 +93,7 @@ pub fn Record.add_move(edit self, fields: [Plot], seen: Record) -> Bool {
 }
 
 // Starts a game that was asked for while looking at `seen`. Returns false if another tab has
-// changed the game since, so that nobody ends a game without being warned of it.
+// changed the game since, so that nobody ends a game that they haven't seen.
 pub fn Record.start_over(
   edit self,
   rival: Rival,
