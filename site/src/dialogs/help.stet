@@ -49,6 +49,7 @@ pub view Help() {
         <p>"Type a word, or pick its fields with the arrow keys and Space. Enter claims it."</p>
         <shortcuts.Sheet commands={keyboard.commands}/>
       </details>
+      <p class="muted"><small>"The words come from Vim’s English spelling dictionary."</small></p>
       <button class="primary" on.click={dialogs.close()}>"To the fields"</button>
     </div>
   </Dialog>

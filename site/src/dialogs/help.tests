@@ -1,4 +1,4 @@
-import test_tabs { open_tab }
+import test_tabs { css, open_tab }
 
 with test_tabs
 
@@ -10,4 +10,18 @@ test "the rules show on a first visit, and after that only when they're asked fo
   expect not tab.is_visible("Spell to claim")
   if each(true, false) { tab.click("How to play") } else { tab.press("?") }
   expect tab.is_visible("Spell to claim")
+}
+
+test "the rules say where the words come from, and a phone can still reach their button" {
+  set_time_limit(120s)
+  (width, height) = each((320, 568), (360, 640), (844, 390))
+  tab = open_tab("/")
+  tab.resize(width, height)
+  expect tab.is_visible("The words come from Vim’s English spelling dictionary.")
+  expect not tab.overflows_horizontally(css("dialog"))
+  tab.scroll_by(css("dialog"), 0.0, 2000.0)
+  box = tab.bounding_box("To the fields")
+  expect box.y >= 0.0 and box.y + box.height <= F64(height)
+  tab.click("To the fields")
+  expect not tab.is_visible("Spell to claim")
 }
