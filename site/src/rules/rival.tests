@@ -209,6 +209,13 @@ test "Granny doesn't answer a pass with a slur" {
   expect game.land.spell(Rival.granny.choose(game.outlook())) is not "wog" | "wops"
 }
 
+test "Granny answers a pass with a word that's fit for a child" {
+  var game = Game(each(1336, 914))
+  game.play([])
+  game.play(Rival.granny.choose(game.outlook()))
+  expect game.turns[1].word is not "" | "erotic" | "testes"
+}
+
 test "an offensive word gives way to a lesser one, but is still legal for a saved game" {
   outlook = lone_word("welsher")
   expect outlook.refusal([42, 41, 40, 39, 38, 37, 36]) is none

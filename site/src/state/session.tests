@@ -112,3 +112,11 @@ test "the page replays a game that the first release saved" {
   tab.reload()
   expect tab.texts(css("#verdict")) == ["You win, 84 to 58!"]
 }
+
+test "a saved game keeps a word that Granny would no longer play" {
+  tab = first_game()
+  old_game = `{"valley_number":1336,"rival":"granny","moves":[[],[17,16,23,15,14,13]]}`
+  tab.store(:local, "shadow-tax", old_game)
+  tab.reload()
+  expect tab.is_visible("Turn 3 of 24") and tab.texts(css(".ledger b.rival")) == ["EROTIC"]
+}
