@@ -12,7 +12,7 @@ pub view NewGame() {
   var valley_number: ValleyNumber? = none
 
   fn start() {
-    if session.start(@chosen, @valley_number else (1 + Random.below(valley_count))) {
+    if session.start(@chosen, @valley_number else valley_by_chance()) {
       dialogs.close()
     } else {
       toasts.show("The game has changed in another tab. Press Start again to replace it.")
@@ -55,6 +55,13 @@ pub view NewGame() {
       </footer>
     </form>
   </Dialog>
+}
+
+fn valley_by_chance() -> ValleyNumber {
+  // Chance can give any valley.
+  claim last Random.below(99_999) returned drawn and result == drawn + 1
+
+  1 + Random.below(valley_count)
 }
 
 table reputation(rival: Rival) -> Str {

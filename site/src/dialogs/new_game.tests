@@ -92,3 +92,17 @@ test "the rival who was chosen is the one who plays" {
   wait(10s)
   expect tab.texts(css(".ledger b.rival")) == [expected.upper_ascii()]
 }
+
+fn valley_shown(tab: BrowserTab) -> Text { tab.texts(css("#ledger-title small")).join("") }
+
+test "twenty games with a blank number aren't all in one valley" {
+  set_time_limit(120s)
+  tab = first_game()
+  var valleys = Set<Text>()
+  for _ in 0..20 {
+    start(tab, "Pip", "")
+    valleys.add(valley_shown(tab))
+  }
+
+  expect valleys.size > 1
+}
