@@ -64,6 +64,13 @@ fn valley_by_chance() -> ValleyNumber {
   1 + Random.below(valley_count)
 }
 
+// This isn't in new_game.tests, since a page test can't choose what Random draws.
+test "chance never gives one of the six valleys that open with no everyday word" {
+  poor = [3460, 20150, 23292, 37051, 65401, 80876]
+  Random.below.answer_next(poor[each(0..6)] - 1)
+  expect not poor.has(valley_by_chance())
+}
+
 table reputation(rival: Rival) -> Str {
   :pip    => "Easy. Chases the shadow, and never reads the forecast."
   :maud   => "Fair. Likes short words, and looks one turn ahead."

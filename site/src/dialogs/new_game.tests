@@ -106,3 +106,11 @@ test "twenty games with a blank number aren't all in one valley" {
 
   expect valleys.size > 1
 }
+
+test "a valley with no word to open with still begins if its number is typed" {
+  tab = first_game()
+  start(tab, "Pip", "23292")
+  expect valley_shown(tab) == "valley 23292" and tab.is_visible("Turn 1 of 24")
+  tab.click("Hint (3)")
+  expect tab.is_visible("There’s no word to suggest, so you may have to pass.")
+}
