@@ -1,6 +1,7 @@
 // Asks for a rival and a valley.
 import widgets/dialog { Dialog }
 import widgets/toasts
+import ../rules/opening { opens_well }
 import ../rules/record { ValleyNumber, valley_count }
 import ../rules/rival { Rival }
 import ../state/session
@@ -58,8 +59,10 @@ pub view NewGame() {
 }
 
 fn valley_by_chance() -> ValleyNumber {
-  // Chance can give any valley.
-  claim last Random.below(99_999) returned drawn and result == drawn + 1
+  // The player has an everyday word to open with, and chance can give any valley that offers one.
+  claim opens_well(result)
+  claim last Random.below(99_999) returned drawn
+    and (result == drawn + 1 or not opens_well(drawn + 1))
 
   1 + Random.below(valley_count)
 }
