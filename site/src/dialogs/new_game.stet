@@ -1,7 +1,7 @@
 // Asks for a rival and a valley.
 import widgets/dialog { Dialog }
 import widgets/toasts
-import ../rules/opening { opens_well }
+import ../rules/opening { good_valley_from, opens_well }
 import ../rules/record { ValleyNumber, valley_count }
 import ../rules/rival { Rival }
 import ../state/session
@@ -64,7 +64,7 @@ fn valley_by_chance() -> ValleyNumber {
   claim last Random.below(99_999) returned drawn
     and (result == drawn + 1 or not opens_well(drawn + 1))
 
-  1 + Random.below(valley_count)
+  good_valley_from(1 + Random.below(valley_count))
 }
 
 // This isn't in new_game.tests, since a page test can't choose what Random draws.
