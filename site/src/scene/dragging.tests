@@ -1,5 +1,5 @@
 import test_tabs { BrowserTab, css, open_blank_tab }
-import ../helpers { click_fields, field, first_game, word }
+import ../helpers { click_fields, field, first_game, wait_for_turn, word }
 
 with test_tabs
 
@@ -62,4 +62,35 @@ test "a touch that's interrupted keeps its letters, and the next tap still count
   tab.cancel_touch()
   tab.tap(field(13))
   expect word(tab) == "TEET"
+}
+
+// Each move is a single jump to the middle of a plot.
+fn sweep(tab: BrowserTab, plots: [Int]) {
+  move_over(tab, plots[..1])
+  tab.pointer_down()
+  move_over(tab, plots[1..])
+  tab.pointer_up()
+}
+
+test "a quick drag picks up the fields that it jumps over" {
+  tab = first_game()
+  tab.resize(1200, 700)
+  sweep(tab, if each(true, false) { [18, 22] } else { [18, 20, 21, 22] })
+  expect word(tab) == "SEEFG"
+}
+
+test "a quick drag back takes letters back, and leaves a word that can be claimed" {
+  tab = first_game()
+  tab.resize(1200, 700)
+  sweep(tab, [18, 22, 20])
+  expect word(tab) == "SEE"
+  tab.click("Claim")
+  wait_for_turn(tab, 2)
+}
+
+test "a jump that slips between two fields picks neither" {
+  tab = first_game()
+  tab.resize(1200, 700)
+  sweep(tab, [28, 19, 13])
+  expect word(tab) == "TE"
 }
