@@ -1,3 +1,4 @@
+import random
 import test_tabs { BrowserTab, css, open_blank_tab }
 import ../helpers { click_fields, field, first_game, wait_for_turn, word }
 
@@ -93,4 +94,46 @@ test "a jump that slips between two fields picks neither" {
   tab.resize(1200, 700)
   sweep(tab, [28, 19, 13])
   expect word(tab) == "TE"
+}
+
+// Drags along straight lines between these points, seen at least every `stride` units.
+fn drag_along(tab: BrowserTab, points: [Point], stride: F64) -> Text {
+  tab.point_at(css("#valley"), points[0].x, points[0].y)
+  tab.pointer_down()
+  for i in 1..points.size {
+    (from, to) = (points[i - 1], points[i])
+    steps = ((to.x - from.x).hypot(to.y - from.y) / stride).ceil().to_int_clamped(1, 1000)
+    for step in 1..=steps {
+      part = F64(step) / F64(steps)
+      tab.point_at(css("#valley"), from.x + (to.x - from.x) * part, from.y + (to.y - from.y) * part)
+    }
+  }
+
+  tab.pointer_up()
+  spelled = word(tab)
+  if not spelled.is_empty() { tab.click("Clear") }
+  spelled
+}
+
+test "a drag spells the same word along the same line, however fast it goes" {
+  set_time_limit(120s)
+  (width, height) = each((1200, 700), (390, 760))
+  tab = first_game()
+  tab.resize(width, height)
+  var rng = random.new(width)
+  for _ in 0..8 {
+    // It starts anywhere among the middle fields, and may run over a farmhouse or off the land.
+    var points: List<Point> = [
+      Point { x: 170.0 + 380.0 * rng.float(), y: 380.0 + 240.0 * rng.float() },
+    ]
+
+    for _ in 0..3 {
+      last = points[points.size - 1]
+      x = (last.x + 400.0 * rng.float() - 200.0).clamp(5.0, layout.width - 5.0)
+      y = (last.y + 400.0 * rng.float() - 200.0).clamp(5.0, layout.height - 5.0)
+      points.push(Point { x, y })
+    }
+
+    expect drag_along(tab, points, 1000.0) == drag_along(tab, points, 20.0)
+  }
 }
