@@ -96,6 +96,18 @@ test "a jump that slips between two fields picks neither" {
   expect word(tab) == "TE"
 }
 
+test "a jump starts from where the pointer was pressed, and not from the middle of that field" {
+  tab = first_game()
+  tab.resize(1200, 700)
+
+  // This is near the bottom of plot 19, so the line to 13 crosses 20.
+  tab.point_at(css("#valley"), 175.0, 470.0)
+  tab.pointer_down()
+  move_over(tab, [13])
+  tab.pointer_up()
+  expect word(tab) == "EET"
+}
+
 // Drags along straight lines between these points, seen at least every `stride` units.
 fn drag_along(tab: BrowserTab, points: [Point], stride: F64) -> Text {
   tab.point_at(css("#valley"), points[0].x, points[0].y)

@@ -12,6 +12,10 @@ const half_width = 38.0
 const half_height = 40.0
 const middle = Point { x: 360.0, y: 500.0 }
 
+// How near a drag has to come to a plot's center. It's short of the edges, so that a drag can cut a
+// corner without picking up a letter.
+const reach = 30.0
+
 pub data Point { x: F64, y: F64 }
 
 // These go clockwise, so that each Direction's edge runs from its own corner to the next.
@@ -33,9 +37,20 @@ pub fn center(plot: Plot) -> Point {
   middle.plus(offset(spot.column, spot.row))
 }
 
-// This is none near a plot's edge, so that a drag can cut a corner without picking up a letter.
-pub fn plot_near(point: Point) -> Plot? {
-  plots.first_where(plot => (center(plot).x - point.x).hypot(center(plot).y - point.y) < 30.0)
+// The plots that a pointer picks as it goes in a straight line, in the order that it meets them.
+pub fn plots_along(from: Point, to: Point) -> List<Plot> {
+  plots
+    .filter(plot => comes_within_reach(center(plot), from, to))
+    .sorted_by(plot => center(plot).minus(from).dot(to.minus(from)))
+}
+
+fn comes_within_reach(target: Point, from: Point, to: Point) -> Bool {
+  (line, ahead, behind) = (to.minus(from), target.minus(from), target.minus(to))
+  if ahead.dot(line) <= 0.0 { return ahead.length() < reach }
+  if behind.dot(line) >= 0.0 { return behind.length() < reach }
+
+  // The line is nearest somewhere between its ends.
+  (line.x * ahead.y - line.y * ahead.x).abs() < reach * line.length()
 }
 
 fn offset(columns: Int, rows: Int) -> Point {
@@ -43,6 +58,12 @@ fn offset(columns: Int, rows: Int) -> Point {
 }
 
 fn Point.plus(self, other: Point) -> Point { Point { x: @x + other.x, y: @y + other.y } }
+
+fn Point.minus(self, other: Point) -> Point { Point { x: @x - other.x, y: @y - other.y } }
+
+fn Point.dot(self, other: Point) -> F64 { @x * other.x + @y * other.y }
+
+fn Point.length(self) -> F64 { @x.hypot(@y) }
 
 pub fn Point.translation(self) -> Text { "translate({@x} {@y})" }
 

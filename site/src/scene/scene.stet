@@ -24,7 +24,7 @@ pub view Scene() {
     role="group"
     aria-label="The valley"
     on.pointermove={dragging.follow(event)}
-    on.pointerup={dragging.release()}
+    on.pointerup={dragging.let_go(event)}
     on.pointercancel={dragging.release()}
   >
     <g class="scenery" aria-hidden="true">
