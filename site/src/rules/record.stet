@@ -66,6 +66,15 @@ pub fn Record.replay(self) -> Game {
   game
 }
 
+// The record as it was when a turn began. The first turn is 0.
+pub fn Record.before_turn(self, turn: Size) -> Record {
+  Record {
+    ..self,
+    moves: @moves.first_items(turn),
+    hinted_turns: @hinted_turns.filter(hinted => hinted < turn),
+  }
+}
+
 // Adds a move that was chosen while looking at `seen`. Returns false if it's illegal, or if another
 // tab has changed the game since.
 pub fn Record.add_move(edit self, fields: [Plot], seen: Record) -> Bool {

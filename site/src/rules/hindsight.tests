@@ -1,0 +1,78 @@
+import json
+import ../helpers { finished_game }
+import ./game { Game }
+import ./land { Family, Land }
+import ./record { ValleyNumber }
+import ./rival { Rival }
+
+fn won_game() -> Record { json.decode<Record>(finished_game) }
+
+fn past(record: Record, turn: Size) -> PastTurn {
+  look_back(record, turn) else panic("that turn hasn't been played")
+}
+
+test "a turn has the letters and owners that it had before its word, and only once it's played" {
+  record = Record { moves: [[28, 19, 20, 13, 14], [4, 10, 16, 17]] }
+  first = past(record, 0)
+  expect record.replay().land.spell([13, 14]) == "um" and first.outlook.land.spell([13, 14]) == "th"
+  expect first.outlook.land.owners[13] is none and first.outlook.land.owners[14] is none
+  expect first.outlook.forecast == [14, 13, 20, 28, 37] and first.purses == Coins {}
+  expect first.played.worth == Worth { gained: 13, taken: 0 } and first.tax == Coins { player: 2 }
+  expect past(record, 1).played.word == "muse" and past(record, 1).purses == Coins { player: 2 }
+  expect look_back(record, 2) is none
+}
+
+test "a word's seized fields are those that the other family held" {
+  toss = past(won_game(), 19)
+  fields: List<Plot> = [45, 37, 38, 39]
+  expect toss.played
+    == Choice { fields, word: "toss", worth: Worth { gained: 9, taken: 9 }, seized: fields }
+  expect toss.purses == Coins { player: 63, rival: 44 }
+    and toss.tax == Coins { player: 4, rival: 3 }
+  expect past(won_game(), 23).outlook.forecast.size == 1
+}
+
+test "there's no looking back at a saved move that's illegal, or at those after it" {
+  record = Record { moves: [[], [0, 60, 30], []] }
+  expect look_back(record, 0) is not none and look_back(record, each(1, 2, 3)) is none
+}
+
+// All the tax that the forecast would bring a family, if the land stayed as it is.
+fn forecast_tax(land: Land, family: Family, forecast: [Plot]) -> Int {
+  forecast.sum(kingdom => land.tax_due(family, kingdom))
+}
+
+// What a word does, worked out by giving the mover its fields and counting the tax again.
+fn slow_choice(outlook: Outlook, fields: [Plot]) -> Choice {
+  (before, mover, forecast) = (outlook.land, outlook.mover, outlook.forecast)
+  var after = copy before
+  after.grant(fields, mover)
+  gained = forecast_tax(after, mover, forecast) - forecast_tax(before, mover, forecast)
+  taken =
+    forecast_tax(before, mover.other(), forecast) - forecast_tax(after, mover.other(), forecast)
+  seized = fields.filter(field => before.held_by(mover.other()).has(field))
+  Choice { fields, word: before.spell(fields), worth: Worth { gained, taken }, seized }
+}
+
+// Gives a whole game's record, and the game as each of its turns began.
+fn play_out(valley_number: ValleyNumber, passes: [u8]) -> (Record, List<Game>) {
+  var game = Game(valley_number), history = List<Game>()
+  while not game.is_over() {
+    history.push(game)
+    is_pass = passes.any(turn => turn % 24 == game.turns.size)
+    game.play(if is_pass { [] } else { Rival.maud.choose(game.outlook()) })
+  }
+
+  (Record { valley_number, moves: game.turns.map(turn => turn.fields) }, history)
+}
+
+test "every turn looks as it did when it was played" (valley_number: ValleyNumber, passes: [u8]) {
+  set_time_limit(120s)
+  (record, history) = play_out(valley_number, passes)
+  for turn, then in history {
+    shown = past(record, turn)
+    expect shown.outlook == then.outlook() and shown.purses == then.purses
+    expect shown.played == slow_choice(then.outlook(), record.moves[turn])
+    expect shown.tax == record.replay().turns[turn].tax
+  }
+}
