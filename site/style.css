@@ -12,6 +12,7 @@
   --rule: #e4d7b8;
   --royal: #513d96;
   --gold: #f9c838;
+  --sepia: #5e4023;
 }
 
 .player { --family: #24589e; --family-soil: #8fc1f7 }

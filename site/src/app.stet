@@ -5,10 +5,12 @@ import ./dialogs/dialogs { Dialogs }
 import ./masthead { Masthead }
 import ./panel/forecast { Forecast }
 import ./panel/ledger { Ledger }
+import ./panel/past_bar { PastBar }
 import ./panel/purses { Purses }
 import ./panel/word_bar { WordBar }
 import ./scene/scene { Scene }
 import ./state/keyboard
+import ./state/looking_back
 import ./state/session
 import ./state/sound
 import ./state/speaker { Speaker, WebAudio }
@@ -32,8 +34,11 @@ view Page() {
     <div class="panel">
       <div class="standing"><Masthead/><Purses/></div>
       <div class="desk">
-        if session.game.is_over() {
-          <button class="primary result" on.click={dialogs.open(:harvest)}>"See the result"</button>
+        if looking_back.past is some(past) {
+          <PastBar past={past}/>
+          <Forecast/>
+        } else if session.game.is_over() {
+          <button id="result" class="primary result" on.click={dialogs.open(:harvest)}>"See the result"</button>
         } else {
           <WordBar/>
           <Forecast/>

@@ -39,6 +39,16 @@ pub fn seventh_turn() -> BrowserTab {
   tab
 }
 
+// The finished game, with its harvest put away.
+pub fn won_game() -> BrowserTab {
+  tab = first_game()
+  tab.store(:local, "shadow-tax", finished_game)
+  tab.click("See the fields")
+  tab
+}
+
+pub fn choose_turn(tab: BrowserTab, number: Int) { tab.click(css("#turn-{number}")) }
+
 pub fn field(plot: Int) -> Text { css("#field-{plot}") }
 
 pub fn click_fields(tab: BrowserTab, plots: [Int]) {

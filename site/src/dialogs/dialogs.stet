@@ -1,5 +1,6 @@
 // Which dialog is open, if any.
 import storage
+import ../state/looking_back
 import ../state/session
 import ./harvest { Harvest }
 import ./help { Help }
@@ -26,10 +27,12 @@ live is_harvest = session.game.is_over()
 task announce_harvest {
   restart on @is_harvest
 
-  if @is_harvest and @topic is none { open(:harvest) }
-
   // Another tab may start a new game while this one shows the result.
   if not @is_harvest and @topic == Topic.harvest { close() }
+
+  // The rival may play the last turn while the player is looking at an earlier one.
+  await until not looking_back.is_open
+  if @is_harvest and @topic is none { open(:harvest) }
 }
 
 pub view Dialogs() {

@@ -3,6 +3,7 @@ import ../rules/land { Family, Land }
 import ../rules/valley { Plot, plots }
 import ../scene/layout
 import ../state/draft
+import ../state/looking_back
 import ../state/session
 
 const next_turn = 1
@@ -13,22 +14,30 @@ pub var outlined = next_turn
 
 // The maps go as the harvest nears, and one that's gone never hears the pointer or the focus leave.
 task forget_removed_day {
-  run while @outlined >= session.outlook.forecast.size
+  run while @outlined >= looking_back.outlook.forecast.size
 
   @outlined = next_turn
 }
 
 pub view Forecast() {
+  land = looking_back.past?.outlook.land else draft.land_if_claimed
+
   <section aria-labelledby="forecast-title">
     <h2 id="forecast-title">
       "Forecast "
       <small>
-        if draft.can_claim { "tax with your word" } else { "tax as the land stands" }
+        if looking_back.is_open {
+          "tax as the land stood"
+        } else if draft.can_claim {
+          "tax with your word"
+        } else {
+          "tax as the land stands"
+        }
       </small>
     </h2>
     <div class="days">
-      for ahead, kingdom in session.outlook.forecast key ahead {
-        <Day ahead={ahead} kingdom={kingdom} land={draft.land_if_claimed}/>
+      for ahead, kingdom in looking_back.outlook.forecast key ahead {
+        <Day ahead={ahead} kingdom={kingdom} land={land}/>
       }
     </div>
   </section>

@@ -1,8 +1,9 @@
-// Every turn so far, with the latest first.
+// Every turn so far, with the latest first. Choosing one looks back at it.
 import fields { Fields }
 import extra/data_table { column }
 import ../rules/game { Turn }
 import ../rules/land { Family }
+import ../state/looking_back
 import ../state/session
 
 data Entry { number: Int, family: Family, word: Text, yours: Int, theirs: Int }
@@ -34,7 +35,15 @@ pub view Ledger() {
       <data_table.Table table={@table} label="Ledger" cards={false}>
         view cell(row, field) {
           if field == "word" {
-            <b class={row.family.name}>{row.word}</b>
+            <button
+              id="turn-{row.number}"
+              class="row-link plain"
+              aria-label="Turn {row.number}: {row.word}"
+              aria-current={looking_back.past?.turn == row.number - 1}
+              on.click={looking_back.open(row.number - 1)}
+            >
+              <b class={row.family.name}>{row.word}</b>
+            </button>
           } else {
             {@table.cell_text(row, field)}
           }

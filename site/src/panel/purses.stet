@@ -1,10 +1,11 @@
 // The two purses, and how far off the harvest is.
 import ../rules/land { Family }
 import ../rules/route { turn_count }
+import ../state/looking_back
 import ../state/session
 
 pub view Purses() {
-  done = session.game.turns.size
+  done = looking_back.turns_done
 
   <section class="purses" aria-label="Purses">
     <Purse family={:player} name="You"/>
@@ -19,8 +20,8 @@ pub view Purses() {
 }
 
 view Purse(family: Family, name: Str) {
-  coins = session.game.purses.of(family)
-  is_moving = session.outlook.mover == family and not session.game.is_over()
+  coins = looking_back.purses.of(family)
+  is_moving = looking_back.outlook.mover == family and looking_back.turns_done < turn_count
 
   <div class="purse {family.name}" class.moving={is_moving}>
     <span class="name">{name}</span>

@@ -23,6 +23,8 @@ pub view WordBar() {
         class="primary"
         aria-disabled={not draft.can_claim}
         on.click={draft.claim_fields()}
+        // Back to the game moves the focus here, perhaps while Enter is still held down.
+        on.keydown.enter={if event.repeat { event.prevent_default() }}
       >
         "Claim"
       </button>

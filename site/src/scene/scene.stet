@@ -3,6 +3,7 @@ import ../panel/forecast
 import ../rules/land { is_field }
 import ../rules/valley { plots }
 import ../state/draft
+import ../state/looking_back
 import ../state/session
 import ./backdrop { Backdrop }
 import ./course { Course }
@@ -15,8 +16,10 @@ import ./tax { FallingCoins }
 import ./trail { Trail }
 
 pub view Scene() {
-  outlook = session.outlook
-  chosen = if session.is_players_turn { draft.fields } else { session.rival_fields }
+  outlook = looking_back.outlook
+  chosen = looking_back.past?.played.fields
+    else if session.is_players_turn { draft.fields } else { session.rival_fields }
+  is_paying = not looking_back.is_open and (session.playback?.is_paying else false)
 
   <svg
     id="valley"
@@ -40,7 +43,7 @@ pub view Scene() {
     for field in plots.filter(is_field) {
       <Field field={field} outlook={outlook} is_chosen={chosen.has(field)}/>
     }
-    if (session.playback?.is_paying else false) and outlook.forecast.first() is some(over) {
+    if is_paying and outlook.forecast.first() is some(over) {
       <FallingCoins land={outlook.land} over={over}/>
     }
   </svg>

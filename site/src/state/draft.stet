@@ -44,6 +44,7 @@ pub fn type_letter(letter: Str) {
 }
 
 pub fn take_back_letter() {
+  if not session.is_players_turn { return }
   if @typed.is_empty() { _ = @picked.pop() } else { @typed.truncate(@typed.size - 1) }
 }
 

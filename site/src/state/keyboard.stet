@@ -4,13 +4,14 @@ import ../dialogs/dialogs
 import ../rules/land { is_field }
 import ../rules/valley { Direction, Plot }
 import ./draft
+import ./looking_back
 import ./session
 
 pub type Shortcut = take_back | clear | help
 
 pub const commands = [
   Command { id: Shortcut.take_back, label: "Take back a letter", keys: "backspace" },
-  Command { id: Shortcut.clear, label: "Clear the word", keys: "escape" },
+  Command { id: Shortcut.clear, label: "Clear the word, or stop looking back", keys: "escape" },
   Command { id: Shortcut.help, label: "Show the rules", keys: "?" },
 ]
 
@@ -22,10 +23,16 @@ pub var cursor: Plot = valley.middle
 pub fn press(event: KeyEvent) {
   match @listener.press(event, commands) {
     some(:take_back) => draft.take_back_letter()
-    some(:clear) => draft.clear()
+    some(:clear) => escape(event)
     some(:help) => dialogs.open(:help)
     none => type_if_letter(event)
   }
+}
+
+fn escape(event: KeyEvent) {
+  // A key that's held down mustn't go on to clear the word that it has just returned to.
+  if event.repeat { return }
+  if looking_back.is_open { looking_back.back_to_game() } else { draft.clear() }
 }
 
 fn type_if_letter(event: KeyEvent) {

@@ -5,8 +5,9 @@ import ../rules/record { Record, ValleyNumber }
 import ../rules/rival { Rival }
 import ../rules/valley { Plot }
 import ./draft
+import ./looking_back
 
-live saved = storage.slot("shadow-tax", Record {}, on.outside_change: interrupt())
+live saved = storage.slot("shadow-tax", Record {}, on.outside_change: start_afresh())
 live beaten = storage.slot("shadow-tax-beaten", List<Rival>())
 
 // A turn is saved at once, but it's shown in stages. The fields change hands, the coins fall, and
@@ -31,15 +32,17 @@ pub live outlook = {
 }
 
 live awaits_move = @playback is none and not @game.is_over()
-pub live is_players_turn = @awaits_move and @game.mover() == :player
 pub live is_rivals_turn = @awaits_move and @game.mover() == :rival
+
+// The player's turn waits while they look back, but the rival's doesn't.
+pub live is_players_turn = @awaits_move and @game.mover() == :player and not looking_back.is_open
 pub live allows_hint = @is_players_turn and @record.allows_hint(@game.turns.size)
 
 // Returns false if another tab has changed the game, which this one now shows.
 pub fn start(against: Rival, valley_number: ValleyNumber) -> Bool {
   seen = @record
   is_started = @saved.change(it => it.start_over(against, valley_number, seen))
-  interrupt()
+  start_afresh()
   is_started
 }
 
@@ -77,6 +80,12 @@ fn interrupt() {
   @playback = none
   @rival_fields = []
   draft.clear()
+}
+
+// The game may now be another one altogether, so its past is dropped too.
+fn start_afresh() {
+  interrupt()
+  looking_back.close()
 }
 
 task play_for_rival {

@@ -1,0 +1,40 @@
+// The earlier turn that the page is showing, if any. The game goes on behind it.
+import ../rules/hindsight
+import ./session
+
+var turn: Size? = none
+
+pub live is_open = @turn is not none
+
+// A turn is saved before its coins fall, and can't be looked at until they have.
+live turns_played = session.game.turns.size
+live record = session.record.before_turn(@turns_played)
+
+pub live past = if @turn is some(turn) { hindsight.look_back(@record, turn) } else { none }
+pub live has_earlier = @turn is some(turn) and turn > 0
+pub live has_later = @turn is some(turn) and turn + 1 < @turns_played
+
+// What the page draws, whether that's the past or the present.
+pub live outlook = @past?.outlook else session.outlook
+pub live purses = @past?.purses else session.game.purses
+pub live turns_done = @past?.turn else @turns_played
+
+pub fn open(wanted: Size) {
+  @turn = wanted
+  Window.focus("look-back-title")
+}
+
+pub fn go_earlier() {
+  if @has_earlier { @turn = @turns_done - 1 }
+}
+
+pub fn go_later() {
+  if @has_later { @turn = @turns_done + 1 }
+}
+
+pub fn close() { @turn = none }
+
+pub fn back_to_game() {
+  close()
+  Window.focus(if session.game.is_over() { "result" } else { "claim" })
+}

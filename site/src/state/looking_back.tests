@@ -1,0 +1,161 @@
+import json
+import test_tabs { BrowserTab, css, open_tab, wait }
+import ../helpers {
+  choose_turn, click_fields, field, fields_with, first_game, purses, seventh_turn, teeth, type_word,
+  wait_for_turn, won_game, word,
+}
+import ../rules/record { Record }
+
+with test_tabs
+
+fn story(tab: BrowserTab) -> Text { tab.texts(css(".story")).join("") }
+
+fn is_in_the_past(tab: BrowserTab) -> Bool { tab.is_visible("Back to the game") }
+
+// The letters, owners, dots and shadow, and the forecast, the purses and the turn.
+fn picture(tab: BrowserTab) -> List<Text> {
+  fields = [1, 6, 13, 14, 17, 19, 20, 28, 39].map(plot => tab.name_of(field(plot)))
+  days = [1, 2, 3, 4, 5].map(day => {
+    tab.attribute(css(".day:nth-child({day}) .shade"), "transform") else ""
+  })
+
+  counts = [".soil.player", ".soil.rival", ".due", ".payment"].map(it => "{tab.count(css(it))}")
+  fields + days + counts + tab.texts(css(".letter, .purses, .tax, .field.shaded, .moving"))
+}
+
+test "a ledger row shows its turn as it stood, and Escape returns to the half-spelled word" {
+  tab = first_game()
+  at_first = picture(tab)
+  click_fields(tab, teeth)
+  tab.click("Claim")
+  wait_for_turn(tab, 2)
+  at_second = picture(tab)
+  wait_for_turn(tab, 3)
+  type_word(tab, "mal")
+  (present, saved) = (picture(tab), tab.stored(:local, "shadow-tax"))
+  expect tab.name_of(field(13)).starts_with("U, yours")
+  expect tab.name_of(field(14)).starts_with("M, yours")
+
+  choose_turn(tab, 1)
+  expect picture(tab) == at_first and purses(tab) == ["0", "0"] and tab.is_visible("Turn 1 of 24")
+  expect tab.name_of(field(13)) == "T, unclaimed, 3 coins forecast"
+  expect tab.name_of(field(14)) == "H, unclaimed, 2 coins forecast"
+  expect fields_with(tab, "[aria-pressed=true]") == [13, 14, 19, 20, 28]
+  expect story(tab)
+    == "You claimed TEETH, which added 13 forecast coins and took none. The tax was 2 for you and 0 for Pip."
+  expect tab.is_disabled("Earlier")
+
+  tab.click("Later")
+  expect picture(tab) == at_second and purses(tab) == ["2", "0"]
+  expect story(tab).starts_with("Pip claimed MUSE,") and tab.is_disabled("Later")
+  tab.press_in("Later", "enter")
+  expect tab.texts(css(".ledger [aria-current=true]")) == ["MUSE"]
+  tab.click("Earlier")
+  tab.press_in("Earlier", "enter")
+  expect picture(tab) == at_first
+
+  type_word(tab, "t")
+  tab.press("escape")
+  expect picture(tab) == present and word(tab) == "MAL"
+  expect tab.stored(:local, "shadow-tax") == saved
+}
+
+test "nothing can be spelled, taken back or claimed while looking back" {
+  tab = seventh_turn()
+  click_fields(tab, [6, 7, 1])
+  tab.press_in("Turn 3: passed", "enter")
+  expect story(tab) == "You passed. The tax was 4 for you and 0 for Pip."
+  expect tab.count(css(".word-bar")) == 0 and tab.count(css(".trail")) == 0
+  tab.press("backspace")
+  type_word(tab, "s")
+  tab.click(field(28))
+  for key in ["space", "enter"] { tab.press_in(field(29), key) }
+  wait(10s)
+  tab.click("Back to the game")
+  expect word(tab) == "KEN" and tab.is_visible("Turn 7 of 24")
+  tab.press("enter")
+  wait_for_turn(tab, 8)
+}
+
+test "a key that's held down returns to the word, and neither clears nor claims it" {
+  tab = seventh_turn()
+  click_fields(tab, [6, 7, 1])
+  choose_turn(tab, 1)
+  tab.focus("Back to the game")
+  key = each("escape", "enter")
+  tab.key_down(key)
+  tab.key_repeat(key)
+  tab.key_up(key)
+  wait(5s)
+  expect word(tab) == "KEN" and tab.is_visible("Turn 7 of 24")
+}
+
+test "a finished game can be looked through, up to its last turn" {
+  tab = won_game()
+  choose_turn(tab, 20)
+  expect purses(tab) == ["63", "44"] and tab.texts(css(".outlined .when")) == ["+1"]
+  expect story(tab)
+    == "Silas claimed TOSS, which added 9 forecast coins and took 9. The tax was 4 for you and 3 for Silas."
+  choose_turn(tab, 24)
+  expect tab.texts(css(".day .when")) == ["Now"] and tab.is_disabled("Later")
+  tab.click("Back to the game")
+  expect purses(tab) == ["84", "58"] and tab.is_focused("See the result")
+}
+
+test "the rival finishes its turn without moving the view" {
+  set_time_limit(120s)
+  tab = seventh_turn()
+  tab.click("Pass")
+  wait(each(100ms, 2800ms, 4s))
+  choose_turn(tab, 6)
+  shown = tab.texts(css(".letter, .purses, [aria-pressed=true], .payment"))
+  always(
+    () => tab.texts(css(".letter, .purses, [aria-pressed=true], .payment")) == shown,
+    () => wait(10s),
+  )
+  expect tab.is_visible("Turn 6 of 24") and tab.count(css(".ledger b")) == 8
+  tab.click("Back to the game")
+  expect tab.is_visible("Turn 9 of 24") and tab.is_enabled("Pass")
+}
+
+test "a harvest that comes while looking back is announced on returning" {
+  tab = first_game()
+  tab.store(:local, "shadow-tax", json.encode(Record { moves: List.filled(23, []) }))
+  choose_turn(tab, 1)
+  wait(10s)
+  expect tab.count(css(".ledger b")) == 24 and tab.count(css("#verdict")) == 0
+  tab.press("escape")
+  expect tab.count(css("#verdict")) == 1
+}
+
+type Ending = reload | new_game | others_hint | others_pass
+
+test "a reload, a new game or another tab's change ends looking back" {
+  tab = seventh_turn()
+  other = open_tab("/")
+  choose_turn(tab, 2)
+  expect is_in_the_past(tab)
+  match each(Ending.reload, :new_game, :others_hint, :others_pass) {
+    :reload => tab.reload()
+    :new_game => {
+      tab.click("New game")
+      tab.click("Start")
+    }
+    :others_hint => other.click("Hint (3)")
+    :others_pass => other.click("Pass")
+  }
+
+  wait(100ms)
+  expect not is_in_the_past(tab)
+  wait(10s)
+  expect tab.is_enabled("Pass")
+}
+
+test "looking back ends when the rival's move finds that another tab has changed the game" {
+  tab = seventh_turn()
+  tab.click("Pass")
+  choose_turn(tab, 2)
+  tab.store(:local, "shadow-tax", `{"valley_number":7,"moves":[[],[]]}`, is_heard: false)
+  wait(10s)
+  expect not is_in_the_past(tab) and tab.is_visible("valley 7") and tab.is_enabled("Pass")
+}
