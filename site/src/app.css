@@ -31,6 +31,20 @@ main {
   --leaves: #cf6a2a;
 }
 
+/* The past is a still picture in sepia. The fields keep their colors, which say whose they were. */
+.past {
+  --sky: #a98a5f;
+  --horizon: #e6d3ac;
+  --far-hills: #bfa678;
+  --near-hills: #a98d5e;
+  --meadow: #94774b;
+  --leaves: #6d5230;
+
+  transition-duration: 0.2s;
+}
+
+.past .stage :global(*) { animation: none; transition: none; cursor: default }
+
 .stage { align-self: center }
 
 .panel {

@@ -29,16 +29,22 @@ table season(turns_played: Int) -> Literal {
 }
 
 view Page() {
-  <main class="light {season(session.game.turns.size)}" on.keydown={keyboard.press(event)}>
+  <main
+    class="light {season(session.game.turns.size)}"
+    class.past={looking_back.is_open}
+    on.keydown={keyboard.press(event)}
+  >
     <div class="stage"><Scene/></div>
-    <div class="panel">
+    <div id="panel" class="panel">
       <div class="standing"><Masthead/><Purses/></div>
       <div class="desk">
         if looking_back.past is some(past) {
           <PastBar past={past}/>
           <Forecast/>
         } else if session.game.is_over() {
-          <button id="result" class="primary result" on.click={dialogs.open(:harvest)}>"See the result"</button>
+          <button id="result" class="primary result" on.click={dialogs.open(:harvest)}>
+            "See the result"
+          </button>
         } else {
           <WordBar/>
           <Forecast/>

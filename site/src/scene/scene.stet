@@ -12,6 +12,7 @@ import ./field { Field }
 import ./ground { Ground }
 import ./kingdom { Kingdom, Shadow }
 import ./layout
+import ./past_word { Seized, Steps }
 import ./tax { FallingCoins }
 import ./trail { Trail }
 
@@ -37,8 +38,10 @@ pub view Scene() {
         <Shadow over={over}/>
       }
       <Kingdom over={outlook.forecast.first()}/>
+      if looking_back.past is some(past) { <Seized fields={past.played.seized}/> }
       <Course forecast={outlook.forecast} outlined={forecast.outlined}/>
       <Trail fields={chosen} family={outlook.mover} is_word={draft.can_claim}/>
+      if looking_back.is_open { <Steps fields={chosen}/> }
     </g>
     for field in plots.filter(is_field) {
       <Field field={field} outlook={outlook} is_chosen={chosen.has(field)}/>

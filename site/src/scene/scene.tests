@@ -1,5 +1,6 @@
 import test_tabs { BrowserTab, css }
-import ../helpers { click_fields, first_game, seventh_turn }
+import ../helpers { choose_turn, click_fields, first_game, seventh_turn, won_game }
+import ../rules/valley
 
 with test_tabs
 
@@ -26,4 +27,29 @@ test "the trail goes through a word's fields in order, and turns gold when it ca
 test "a fence runs around the outside of a family's land" {
   fence = attribute(first_game(), ".fence.player", "d")
   expect fence.bytes.count(byte => byte == 'M') == 14 and fence.contains("M18 520L18 480")
+}
+
+// The plots that have one of these marks, in the order that they're drawn.
+fn marked(tab: BrowserTab, mark: Str) -> List<Int> {
+  List.filled_by(tab.count(css(".{mark}")), i => {
+    place = attribute(tab, ":nth-child({i + 1} of .{mark})", "transform")
+    valley.plots.find_where(plot => layout.center(plot).translation() == place) else -1
+  })
+}
+
+test "an earlier word's fields are numbered in order, and those that it took have rings" {
+  set_time_limit(120s)
+  tab = won_game()
+  choose_turn(tab, 20)
+  expect attribute(tab, ".trail.rival path", "d") == "M284 620L246 560L322 560L398 560"
+  expect marked(tab, "step") == [45, 37, 38, 39] and tab.texts(css(".step")) == ["1", "2", "3", "4"]
+  expect marked(tab, "seized") == [45, 37, 38, 39] and tab.count(css("main.past")) == 1
+
+  // DENIES took nothing, and FIN took two of BENEFIT's fields.
+  choose_turn(tab, 1)
+  expect marked(tab, "step") == [5, 11, 19, 20, 12, 6] and marked(tab, "seized") == []
+  choose_turn(tab, 6)
+  expect marked(tab, "step") == [52, 53, 47] and marked(tab, "seized") == [52, 53]
+  tab.press("escape")
+  expect tab.count(css(".step, .seized, .trail, main.past")) == 0
 }

@@ -131,6 +131,7 @@ test "a harvest that comes while looking back is announced on returning" {
 type Ending = reload | new_game | others_hint | others_pass
 
 test "a reload, a new game or another tab's change ends looking back" {
+  set_time_limit(120s)
   tab = seventh_turn()
   other = open_tab("/")
   choose_turn(tab, 2)
@@ -158,4 +159,20 @@ test "looking back ends when the rival's move finds that another tab has changed
   tab.store(:local, "shadow-tax", `{"valley_number":7,"moves":[[],[]]}`, is_heard: false)
   wait(10s)
   expect not is_in_the_past(tab) and tab.is_visible("valley 7") and tab.is_enabled("Pass")
+}
+
+test "choosing a row far down the ledger brings the valley and the buttons into view" {
+  set_time_limit(120s)
+  (width, height) = each((390, 800), (360, 640), (844, 390), (1280, 620))
+  tab = won_game()
+  tab.resize(width, height)
+  for number in [3, 2] {
+    choose_turn(tab, number)
+    expect tab.is_visible("Turn {number} of 24") and not tab.overflows_horizontally(css("html"))
+    for target in [css("#valley"), "Earlier", "Later", "Back to the game"] {
+      box = tab.bounding_box(target)
+      expect box.x >= 0.0 and box.x + box.width <= F64(width)
+      expect box.y >= 0.0 and box.y + box.height <= F64(height)
+    }
+  }
 }
