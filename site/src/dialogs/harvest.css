@@ -2,3 +2,15 @@
 p { margin: 0; color: var(--faded-ink) }
 h2 { margin: 0; font-size: 2.1rem }
 .choices { display: flex; justify-content: center; gap: 0.5rem }
+
+.miss {
+  display: flex;
+  align-items: center;
+  gap: 0.75rem;
+  padding: 0.5rem 0.5rem 0.5rem 0.9rem;
+  border: 1px solid var(--rule);
+  border-radius: 12px;
+  text-align: start;
+}
+
+.miss p { flex: 1; color: var(--ink) }

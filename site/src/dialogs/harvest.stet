@@ -1,5 +1,7 @@
 // The end of a game.
 import widgets/dialog { Dialog }
+import ../rules/hindsight
+import ../state/looking_back
 import ../state/session
 import ./dialogs
 import ./purse_chart { PurseChart }
@@ -26,10 +28,31 @@ pub view Harvest() {
       </hgroup>
       <PurseChart turns={session.game.turns} rival_name={session.rival.title}/>
       if not longest.is_empty() { <p>"Your longest word was {longest.upper_ascii()}."</p> }
+      <BiggestMiss/>
       <div class="choices">
         <button on.click={dialogs.close()}>"See the fields"</button>
         <button class="primary" autofocus on.click={dialogs.open(:new_game)}>"Play again"</button>
       </div>
     </div>
   </Dialog>
+}
+
+view BiggestMiss() {
+  live biggest = hindsight.biggest_miss(session.record)
+
+  fn look_back() {
+    looking_back.open(@biggest?.turn else 0)
+    dialogs.close()
+  }
+
+  <div class="miss">
+    <p>
+      if @biggest is some(past) and past.hint is some(hint) {
+        "Your biggest miss was {hint.word.upper_ascii()}, on turn {past.turn + 1}, by {past.miss()}."
+      } else {
+        "You missed nothing. No hint would have beaten your word."
+      }
+    </p>
+    <button on.click={look_back()}>"Look back"</button>
+  </div>
 }

@@ -3,7 +3,7 @@ import test_tabs { BrowserTab, css, wait }
 import ../helpers { finished_game, first_game, purses, type_word, word }
 import ../rules/game { Game }
 import ../rules/record { Record, ValleyNumber }
-import ../rules/rival { Rival }
+import ../rules/rival { Rival, hint }
 
 with test_tabs
 
@@ -81,4 +81,32 @@ test "a win earns the badge of the rival who lost, and the next game has all its
   expect tab.texts(css(".rivals label:has(.badge) b")) == ["Silas"]
   tab.click("Start")
   expect tab.is_enabled("Hint (3)")
+}
+
+test "the harvest names the biggest miss, and Look back opens its turn" {
+  tab = first_game()
+  tab.store(:local, "shadow-tax", finished_game)
+  expect tab.is_visible("Your biggest miss was FIRES, on turn 9, by 19.")
+  tab.click("Look back")
+  expect tab.count(css("#verdict")) == 0 and tab.is_focused(css("#look-back-title"))
+  expect tab.is_visible("Looking back at turn 9") and purses(tab) == ["40", "2"]
+  tab.press("escape")
+  expect tab.count(css("#verdict")) == 0 and tab.is_visible("See the result")
+}
+
+test "a player who played every hint's word missed nothing, and Look back opens turn 1" {
+  var game = Game(16)
+  while not game.is_over() {
+    game.play(hint(game.outlook()))
+    game.play([])
+  }
+
+  tab = first_game()
+  tab.store(:local, "shadow-tax", json.encode(Record {
+    moves: game.turns.map(turn => turn.fields),
+  }))
+
+  expect tab.is_visible("You missed nothing. No hint would have beaten your word.")
+  tab.click("Look back")
+  expect tab.is_visible("Looking back at turn 1")
 }

@@ -14,9 +14,11 @@ h3 {
   background: var(--sepia);
 }
 
-.buttons { display: flex; gap: 0.4rem }
+.buttons { display: flex; justify-content: center; gap: 0.4rem }
 .buttons button { min-height: 2.6rem; padding-inline: 0.7rem }
 .primary { flex: 1 }
 
 p { margin: 0; font-size: 0.92rem; line-height: 1.35; text-align: center; text-wrap: balance }
 .story { min-height: 2.7em }
+.missed { margin-top: 0.35rem; font-weight: 600; color: var(--sepia) }
+[aria-pressed="true"] { color: var(--ink); background: var(--gold) }

@@ -1,6 +1,6 @@
 // What happened on an earlier turn, and the buttons that move between turns.
 import icons { Icon }
-import ../rules/hindsight { PastTurn }
+import ../rules/hindsight { Choice, PastTurn }
 import ../state/looking_back
 import ../state/session
 
@@ -20,7 +20,17 @@ pub view PastBar(past: PastTurn) {
       </button>
       <button class="primary" on.click={looking_back.back_to_game()}>"Back to the game"</button>
     </div>
-    <div role="status"><p class="story">{story(past)}</p></div>
+    <div role="status">
+      <p class="story">{story(past)}</p>
+      if past.hint is some(hint) { <p class="missed">{describe_hint(hint, past.miss())}</p> }
+    </div>
+    if past.hint is not none {
+      <div class="buttons">
+        <button aria-pressed={looking_back.shows_hint} on.click={looking_back.toggle_hint()}>
+          "Show the hint"
+        </button>
+      </div>
+    }
   </section>
 }
 
@@ -34,6 +44,12 @@ fn story(past: PastTurn) -> Text {
   }
 
   "{who} {deed}. The tax was {past.tax.player} for you and {past.tax.rival} for {session.rival.title}."
+}
+
+fn describe_hint(hint: Choice, miss: Int) -> Text {
+  effect = "adds {coins(hint.worth.gained)} and takes {count(hint.worth.taken)}"
+  advice = "The hint was {hint.word.upper_ascii()}, which {effect}."
+  if miss > 0 { "{advice} You missed by {miss}." } else { advice }
 }
 
 fn coins(number: Int) -> Text { number.with_noun("forecast coin", "forecast coins") }

@@ -76,3 +76,49 @@ test "every turn looks as it did when it was played" (valley_number: ValleyNumbe
     expect shown.tax == record.replay().turns[turn].tax
   }
 }
+
+test "after the harvest, the player's turns have a hint, and a miss if it would have swung more" {
+  fires = Choice {
+    fields: [40, 32, 41, 49, 55],
+    word: "fires",
+    worth: Worth { gained: 11, taken: 8 },
+    seized: [32, 41, 49, 55],
+  }
+
+  (first, third, ninth) = (past(won_game(), 0), past(won_game(), 2), past(won_game(), 8))
+  expect ninth.hint == fires and ninth.miss() == 19 and biggest_miss(won_game()) == ninth
+  expect first.hint?.word == "regained" and first.miss() == 1
+  expect third.hint?.word == "argue" and third.hint?.swing() == 8
+  expect third.played.swing() == 10 and third.miss() == 0
+  expect past(won_game(), 19).hint is none
+}
+
+test "there's no hint or miss until the harvest" {
+  record = won_game().before_turn(23)
+  expect past(record, each(0..23)).hint is none and biggest_miss(record) is none
+}
+
+test "a turn with no word to claim has no hint" {
+  expect past(Record { valley_number: 23292, moves: List.filled(24, []) }, 0).hint is none
+}
+
+// The turn and the size of each miss, worked out from the games as they were played.
+fn slow_misses(record: Record, history: [Game]) -> List<(Int, Int)> {
+  var misses = List<(Int, Int)>()
+  for turn in 0..24 by 2 {
+    outlook = history[turn].outlook()
+    best = slow_choice(outlook, rival.hint(outlook)).worth
+    own = slow_choice(outlook, record.moves[turn]).worth
+    miss = best.gained + best.taken - own.gained - own.taken
+    if miss > 0 { misses.push((turn, miss)) }
+  }
+
+  misses
+}
+
+test "the biggest miss is the earliest of the largest" (valley_number: ValleyNumber, passes: [u8]) {
+  set_time_limit(120s)
+  (record, history) = play_out(valley_number, passes)
+  expected = slow_misses(record, history).sorted_by(((turn, miss)) => (-miss, turn)).first()
+  expect biggest_miss(record).map(past => (Int(past.turn), past.miss())) == expected
+}

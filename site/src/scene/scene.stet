@@ -18,7 +18,7 @@ import ./trail { Trail }
 
 pub view Scene() {
   outlook = looking_back.outlook
-  chosen = looking_back.past?.played.fields
+  chosen = looking_back.choice?.fields
     else if session.is_players_turn { draft.fields } else { session.rival_fields }
   is_paying = not looking_back.is_open and (session.playback?.is_paying else false)
 
@@ -38,9 +38,9 @@ pub view Scene() {
         <Shadow over={over}/>
       }
       <Kingdom over={outlook.forecast.first()}/>
-      if looking_back.past is some(past) { <Seized fields={past.played.seized}/> }
+      if looking_back.choice is some(choice) { <Seized fields={choice.seized}/> }
       <Course forecast={outlook.forecast} outlined={forecast.outlined}/>
-      <Trail fields={chosen} family={outlook.mover} is_word={draft.can_claim}/>
+      <Trail fields={chosen} family={outlook.mover} is_word={draft.can_claim or looking_back.shows_hint}/>
       if looking_back.is_open { <Steps fields={chosen}/> }
     </g>
     for field in plots.filter(is_field) {

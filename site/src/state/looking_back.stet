@@ -3,6 +3,7 @@ import ../rules/hindsight
 import ./session
 
 var turn: Size? = none
+pub var shows_hint = false
 
 pub live is_open = @turn is not none
 
@@ -19,8 +20,16 @@ pub live outlook = @past?.outlook else session.outlook
 pub live purses = @past?.purses else session.game.purses
 pub live turns_done = @past?.turn else @turns_played
 
-pub fn open(wanted: Size) {
+// The word whose chain is drawn on the past.
+pub live choice = if @shows_hint { @past?.hint } else { @past?.played }
+
+fn go_to(wanted: Size?) {
   @turn = wanted
+  @shows_hint = false
+}
+
+pub fn open(wanted: Size) {
+  go_to(wanted)
   Window.focus("look-back-title")
 
   // The ledger may shrink to make room, and on a small screen its rows are far below the valley.
@@ -30,14 +39,16 @@ pub fn open(wanted: Size) {
 }
 
 pub fn go_earlier() {
-  if @has_earlier { @turn = @turns_done - 1 }
+  if @has_earlier { go_to(@turns_done - 1) }
 }
 
 pub fn go_later() {
-  if @has_later { @turn = @turns_done + 1 }
+  if @has_later { go_to(@turns_done + 1) }
 }
 
-pub fn close() { @turn = none }
+pub fn toggle_hint() { @shows_hint = not @shows_hint }
+
+pub fn close() { go_to(none) }
 
 pub fn back_to_game() {
   close()

@@ -1,0 +1,51 @@
+import json
+import test_tabs { BrowserTab, css, wait }
+import ../helpers { choose_turn, fields_with, finished_game, first_game, won_game }
+import ../rules/record { Record }
+
+with test_tabs
+
+fn missed(tab: BrowserTab) -> List<Text> { tab.texts(css(".missed")) }
+
+fn chain(tab: BrowserTab) -> List<Int> { fields_with(tab, "[aria-pressed=true]") }
+
+test "after the harvest, the player's turns name the hint, and the miss if there was one" {
+  tab = won_game()
+  choose_turn(tab, 9)
+  expect missed(tab)
+    == ["The hint was FIRES, which adds 11 forecast coins and takes 8. You missed by 19."]
+  choose_turn(tab, 1)
+  expect missed(tab)[0].starts_with("The hint was REGAINED,")
+  expect missed(tab)[0].ends_with("You missed by 1.")
+  choose_turn(tab, 3)
+  expect missed(tab) == ["The hint was ARGUE, which adds 8 forecast coins and takes none."]
+  choose_turn(tab, 20)
+  expect missed(tab) == [] and not tab.is_visible("Show the hint")
+}
+
+test "the hint's chain can take the place of the player's, and that spends no hint" {
+  tab = won_game()
+  choose_turn(tab, 9)
+  tab.click("Show the hint")
+  expect chain(tab) == [32, 40, 41, 49, 55] and tab.count(css(".seized")) == 4
+  expect tab.attribute(css(".trail path"), "d") == "M474 560L512 500L550 560L588 620L550 680"
+  tab.click("Show the hint")
+  expect chain(tab) == [] and tab.count(css(".seized")) == 0
+  tab.click("Show the hint")
+  tab.click("Later")
+  expect chain(tab) == [48, 49, 54, 55]
+  tab.click("Later")
+  expect chain(tab) == [16, 23, 30, 31, 32, 38]
+  expect tab.stored(:local, "shadow-tax") == finished_game
+}
+
+test "no hint is named until the last turn's coins have fallen" {
+  tab = first_game()
+  tab.store(:local, "shadow-tax", json.encode(json.decode<Record>(finished_game).before_turn(23)))
+  choose_turn(tab, 1)
+  always(
+    () => tab.is_visible("Show the hint") == (tab.count(css(".ledger b")) == 24),
+    () => wait(5s),
+  )
+  expect missed(tab)[0].starts_with("The hint was REGAINED,")
+}
