@@ -1,5 +1,6 @@
 // A whole game. On each turn one family claims a word or passes, the kingdom pays both families,
 // the taxed fields are replanted, and the kingdom moves on.
+import json { Json }
 import random { Rng }
 import ./land { Family, Land, is_chain, is_field }
 import ./outlook { Outlook, Refusal, forecast_turns }
@@ -9,6 +10,7 @@ import ./valley { Plot, is_shaded, plot_count, plots }
 import ./words { Vocabulary }
 
 pub data Coins { player: Int = 0, rival: Int = 0 }
+pub Coins is Json
 
 pub fn Coins.of(self, family: Family) -> Int {
   if family == :player { @player } else { @rival }
@@ -175,4 +177,9 @@ pub fn Game.outcome(self) -> Outcome? {
   if not @is_over() { return none }
   if @purses.player == @purses.rival { return :tied }
   :won(if @purses.player > @purses.rival { :player } else { :rival })
+}
+
+// Whether this is one of the player's turns, and the harvest is in. The first turn is 0.
+pub fn Game.can_try_again(self, turn: Size) -> Bool {
+  @is_over() and @turns.get(turn)?.family == Family.player
 }

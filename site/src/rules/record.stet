@@ -1,7 +1,7 @@
 // What's saved of a game. It has only the moves, so a game that's loaded goes through the same
 // rules as one that's played.
 import json { Json }
-import ./game { Game }
+import ./game { Coins, Game, Outcome }
 import ./rival { Rival }
 import ./valley { Plot }
 
@@ -18,6 +18,8 @@ pub data Record {
   rival: Rival = :pip,
   moves: List<List<Plot>> = [],
   hinted_turns: List<Int> = [],
+  // Only a second try has this. It's the purses at the first try's harvest.
+  first_try: Coins? = none,
 }
 
 pub Record is Json
@@ -112,11 +114,28 @@ pub fn Record.start_over(
   claim result == (old self == seen)
   claim if not result { identical(self, old self) }
   claim if result { @rival == rival and @valley_number == valley_number }
-  claim if result { @moves.is_empty() and @hinted_turns.is_empty() }
+  claim if result {
+    @moves.is_empty() and @hinted_turns.is_empty() and @first_try is none
+  }
 
   if self != seen { return false }
   self = Record { valley_number, rival }
   true
+}
+
+// Goes back to one of the player's turns in the finished game `seen`. Returns false if it isn't
+// such a turn, or if another tab has changed the game since.
+pub fn Record.try_again(edit self, turn: Size, seen: Record) -> Bool {
+  game = @replay()
+  if self != seen or not game.can_try_again(turn) { return false }
+  self = Record { ..@before_turn(turn), first_try: @first_try else game.purses }
+  true
+}
+
+// The rival whose Beaten badge this game has earned. A second try earns none, since the player has
+// seen its route.
+pub fn Record.badge(self) -> Rival? {
+  if @first_try is none and @replay().outcome() == Outcome.won(:player) { @rival } else { none }
 }
 
 pub fn Record.hints_left(self) -> Int { max(0, hints_per_game - @hinted_turns.size) }

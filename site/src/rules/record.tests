@@ -18,6 +18,52 @@ test "a move takes the place of a saved one that's illegal, and of those after i
   expect record.moves == [[], [], teeth]
 }
 
+fn won_game() -> Record { json.decode<Record>(finished_game) }
+
+fn make_moves(edit record: Record, moves: [List<Plot>]) {
+  for fields in moves { expect record.add_move(fields, copy record) }
+}
+
+test "trying again drops the later turns and their hints, and remembers the first try" {
+  (turn, hints_left): (Size, Int) = each((0, 3), (2, 2), (8, 2), (22, 2))
+  var record = won_game()
+  expect record.try_again(turn, won_game())
+  expect record.moves == won_game().moves[..turn] and record.hints_left() == hints_left
+  expect record.valley_number == 99999 and record.rival == :silas
+  expect record.first_try == Coins { player: 84, rival: 58 }
+  expect json.decode<Record>(json.encode(record)) == record
+}
+
+test "trying again is refused before the harvest, on the rival's turn, or after another's change" {
+  (saved, turn, seen): (Record, Size, Record) = each(
+    (won_game().before_turn(23), 8, won_game().before_turn(23)),
+    (won_game(), 9, won_game()),
+    (won_game(), 24, won_game()),
+    (Record { moves: List.filled(24, []) }, 8, won_game()),
+  )
+  var record = copy saved
+  expect not record.try_again(turn, seen) and record == saved
+}
+
+test "the same moves win a second try as they did the first, but only the first earns a badge" {
+  var record = won_game()
+  expect record.first_try is none and record.badge() == Rival.silas
+  expect record.try_again(8, won_game())
+  make_moves(edit record, won_game().moves[8..])
+  expect record.replay().turns == won_game().replay().turns and record.badge() is none
+}
+
+test "the first try's result outlasts any number of tries, but not a new game" {
+  var record = won_game()
+  for turn in [8, 0, 4] {
+    expect record.try_again(turn, copy record)
+    make_moves(edit record, List.filled(24 - turn, []))
+    expect record.first_try == Coins { player: 84, rival: 58 }
+  }
+
+  expect record.start_over(:silas, 99999, copy record) and record.first_try is none
+}
+
 // People have games saved, and friends swap valley numbers. The answers in the tests below are
 // from the first release, so a change that alters one would spoil those. Don't just update the
 // answer. Give Record a field that says which way it was drawn, and keep the old way for old games.
