@@ -36,6 +36,14 @@ h2, h3 { font-family: var(--font-heading); letter-spacing: 0 }
 
 .panel h2 small { font: 400 0.78rem var(--font-sans); letter-spacing: 0; color: var(--faded-ink) }
 
+.second-try {
+  padding: 0.1rem 0.6rem;
+  border-radius: 1rem;
+  font: 700 0.78rem var(--font-sans);
+  color: var(--parchment);
+  background: var(--sepia);
+}
+
 dialog { color: var(--ink); background: var(--parchment) }
 dialog h2 { font-size: 1.6rem; color: var(--royal) }
 

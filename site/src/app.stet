@@ -1,4 +1,5 @@
 import site
+import widgets/dialog
 import widgets/toasts
 import widgets/tooltips
 import ./dialogs/dialogs { Dialogs }
@@ -53,6 +54,7 @@ view Page() {
       </div>
     </div>
     <Dialogs/>
+    <dialog.ConfirmDialog/>
     <toasts.ToastList/>
     <tooltips.Tooltips/>
   </main>

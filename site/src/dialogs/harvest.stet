@@ -1,5 +1,6 @@
 // The end of a game.
 import widgets/dialog { Dialog }
+import ../rules/game { Coins }
 import ../rules/hindsight
 import ../state/looking_back
 import ../state/session
@@ -16,6 +17,16 @@ fn verdict() -> Text {
   }
 }
 
+fn first_verdict(purses: Coins) -> Text {
+  (yours, theirs) = (purses.player, purses.rival)
+  if yours > theirs { return "You won the first try, {yours} to {theirs}." }
+  if theirs > yours {
+    return "{session.rival.title} won the first try, {theirs} to {yours}."
+  }
+
+  "The first try was a tie, at {yours} each."
+}
+
 pub view Harvest() {
   own_words = session.game.turns.filter(turn => turn.family == :player).map(turn => turn.word)
   longest = own_words.max_by(word => word.size) else ""
@@ -26,6 +37,9 @@ pub view Harvest() {
         <p>"The harvest is in for valley {session.record.valley_number}"</p>
         <h2 id="verdict">{verdict()}</h2>
       </hgroup>
+      if session.record.first_try is some(purses) {
+        <p><span class="second-try">"Second try"</span>" "<span>{first_verdict(purses)}</span></p>
+      }
       <PurseChart turns={session.game.turns} rival_name={session.rival.title}/>
       if not longest.is_empty() { <p>"Your longest word was {longest.upper_ascii()}."</p> }
       <BiggestMiss/>

@@ -1,7 +1,7 @@
 import json
 import test_tabs { BrowserTab, css, wait }
 import ../helpers { finished_game, first_game, purses, type_word, word }
-import ../rules/game { Game }
+import ../rules/game { Coins, Game }
 import ../rules/record { Record, ValleyNumber }
 import ../rules/rival { Rival, hint }
 
@@ -109,4 +109,12 @@ test "a player who played every hint's word missed nothing, and Look back opens 
   expect tab.is_visible("You missed nothing. No hint would have beaten your word.")
   tab.click("Look back")
   expect tab.is_visible("Looking back at turn 1")
+}
+
+test "a second try's harvest says if the first was a tie" {
+  tab = first_game()
+  second = Record { moves: List.filled(24, []), first_try: Coins { player: 3, rival: 3 } }
+  tab.store(:local, "shadow-tax", json.encode(second))
+  expect tab.is_visible("Pip wins, 5 to 1.")
+    and tab.is_visible("The first try was a tie, at 3 each.")
 }

@@ -28,7 +28,11 @@ pub view Ledger() {
   live table = data_table.table(@entries, row => "{row.number}", @columns)
 
   <section class="ledger" aria-labelledby="ledger-title">
-    <h2 id="ledger-title">"Ledger " <small>"valley {session.record.valley_number}"</small></h2>
+    <h2 id="ledger-title">
+      "Ledger "
+      if session.record.first_try is not none { <span class="second-try">"Second try"</span> }
+      <small>"valley {session.record.valley_number}"</small>
+    </h2>
     if @entries.is_empty() {
       <p class="muted">"Each turn’s word and tax will be written here."</p>
     } else {

@@ -24,11 +24,14 @@ pub view PastBar(past: PastTurn) {
       <p class="story">{story(past)}</p>
       if past.hint is some(hint) { <p class="missed">{describe_hint(hint, past.miss())}</p> }
     </div>
-    if past.hint is not none {
+    if session.game.can_try_again(past.turn) {
       <div class="buttons">
-        <button aria-pressed={looking_back.shows_hint} on.click={looking_back.toggle_hint()}>
-          "Show the hint"
-        </button>
+        if past.hint is not none {
+          <button aria-pressed={looking_back.shows_hint} on.click={looking_back.toggle_hint()}>
+            "Show the hint"
+          </button>
+        }
+        <button on.click={looking_back.ask_to_try_again(past.turn)}>"Try again from here"</button>
       </div>
     }
   </section>

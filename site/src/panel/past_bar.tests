@@ -21,6 +21,7 @@ test "after the harvest, the player's turns name the hint, and the miss if there
   expect missed(tab) == ["The hint was ARGUE, which adds 8 forecast coins and takes none."]
   choose_turn(tab, 20)
   expect missed(tab) == [] and not tab.is_visible("Show the hint")
+  expect not tab.is_visible("Try again from here")
 }
 
 test "the hint's chain can take the place of the player's, and that spends no hint" {
@@ -48,4 +49,14 @@ test "no hint is named until the last turn's coins have fallen" {
     () => wait(5s),
   )
   expect missed(tab)[0].starts_with("The hint was REGAINED,")
+}
+
+test "a turn that had no word to hint at can still be tried again" {
+  tab = first_game()
+  passes = Record { valley_number: 23292, moves: List.filled(24, []) }
+  tab.store(:local, "shadow-tax", json.encode(passes))
+  tab.click("See the fields")
+  choose_turn(tab, 1)
+  expect missed(tab) == [] and not tab.is_visible("Show the hint")
+  expect tab.is_visible("Try again from here")
 }

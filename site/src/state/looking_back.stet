@@ -1,4 +1,6 @@
 // The earlier turn that the page is showing, if any. The game goes on behind it.
+import widgets/dialog
+import widgets/toasts
 import ../rules/hindsight
 import ./session
 
@@ -53,4 +55,23 @@ pub fn close() { go_to(none) }
 pub fn back_to_game() {
   close()
   Window.focus(if session.game.is_over() { "result" } else { "claim" })
+}
+
+pub action ask_to_try_again(from: Size) {
+  skip if running
+
+  // Another tab may change the game while the question is up, so this is read before it's asked.
+  seen = session.record
+  is_confirmed = await dialog.confirm(
+    "Try again from turn {from + 1}?",
+    detail: "The turns from there on will be dropped. It will be a second try, which earns no badge.",
+    accept: "Try again",
+  )
+
+  if not is_confirmed { return }
+  if not session.try_again(from, seen) {
+    toasts.show("The game has changed in another tab, so it’s been left as it is.")
+  }
+
+  back_to_game()
 }

@@ -1,10 +1,11 @@
 import json
 import test_tabs { BrowserTab, css, open_tab, wait }
 import ../helpers {
-  choose_turn, click_fields, field, fields_with, first_game, purses, seventh_turn, teeth, type_word,
-  wait_for_turn, won_game, word,
+  choose_turn, click_fields, field, fields_with, finished_game, first_game, purses, seventh_turn,
+  teeth, type_word, wait_for_turn, won_game, word,
 }
 import ../rules/record { Record }
+import ../rules/rival { Rival }
 
 with test_tabs
 
@@ -44,6 +45,7 @@ test "a ledger row shows its turn as it stood, and Escape returns to the half-sp
   expect story(tab)
     == "You claimed TEETH, which added 13 forecast coins and took none. The tax was 2 for you and 0 for Pip."
   expect tab.is_disabled("Earlier")
+  expect tab.texts(css(".past-bar button")) == ["Earlier", "Later", "Back to the game"]
 
   tab.click("Later")
   expect picture(tab) == at_second and purses(tab) == ["2", "0"]
@@ -175,4 +177,134 @@ test "choosing a row far down the ledger brings the valley and the buttons into 
       expect box.y >= 0.0 and box.y + box.height <= F64(height)
     }
   }
+}
+
+fn try_again_from(tab: BrowserTab, number: Int) {
+  choose_turn(tab, number)
+  tab.click("Try again from here")
+  tab.click("Try again")
+}
+
+fn saved_record(tab: BrowserTab) -> Record {
+  json.decode<Record>(tab.stored(:local, "shadow-tax") else "\{}")
+}
+
+// Plays one of the player's turns, and waits out the rival's.
+fn play_round(tab: BrowserTab, fields: [Int]) {
+  click_fields(tab, fields)
+  tab.click(if fields.is_empty() { "Pass" } else { "Claim" })
+  wait(8s)
+}
+
+fn badges(tab: BrowserTab) -> List<Text> {
+  tab.click("Play again")
+  tab.texts(css(".rivals label:has(.badge) b"))
+}
+
+test "trying again goes back to just before the turn, as a second try that outlasts a reload" {
+  tab = won_game()
+  choose_turn(tab, 9)
+  then = picture(tab)
+  expect not tab.is_visible("Second try")
+  try_again_from(tab, 9)
+  expect picture(tab) == then and purses(tab) == ["40", "2"] and not is_in_the_past(tab)
+  expect tab.count(css(".ledger b")) == 8 and tab.is_enabled("Hint (2)")
+  play_round(tab, [40, 32, 41, 49, 55])
+  expect tab.texts(css(".ledger b"))[..2] == ["FIRE", "FIRES"]
+  tab.reload()
+  expect tab.texts(css(".ledger .second-try")) == ["Second try"]
+  choose_turn(tab, 1)
+  expect not tab.screen().contains("REGAINED") and not tab.is_visible("Try again from here")
+}
+
+test "trying again from turn 1 gives back every hint" {
+  tab = won_game()
+  try_again_from(tab, 1)
+  expect tab.is_enabled("Hint (3)") and tab.is_visible("Turn 1 of 24")
+  expect tab.is_visible("Second try") and tab.is_visible("valley 99999")
+}
+
+test "the same words end a second try as they did the first, and its badge stays" {
+  set_time_limit(5m)
+  tab = won_game()
+  first = saved_record(tab)
+  try_again_from(tab, 9)
+  for turn in 8..24 by 2 { play_round(tab, first.moves[turn].map(plot => Int(plot))) }
+  expect saved_record(tab).moves == first.moves and tab.is_visible("You win, 84 to 58!")
+  expect tab.is_visible("You won the first try, 84 to 58.") and badges(tab) == ["Silas"]
+}
+
+// Plays on to the harvest with the words that Silas would choose.
+fn win(tab: BrowserTab) {
+  while not tab.is_visible("Play again") {
+    game = saved_record(tab).replay()
+    play_round(tab, Rival.silas.choose(game.outlook()).map(plot => Int(plot)))
+  }
+
+  expect tab.has_text(css("#verdict"), "You win")
+}
+
+test "winning a later try earns no badge, but winning a new game in the same valley does" {
+  set_time_limit(10m)
+  tab = first_game()
+  for _ in 0..12 { play_round(tab, []) }
+  expect tab.is_visible("Pip wins, 94 to 1.") and not tab.is_visible("Second try")
+  expect tab.is_visible("Your biggest miss was MALTED, on turn 3, by 16.")
+  tab.click("See the fields")
+  try_again_from(tab, 1)
+  play_round(tab, teeth)
+  for _ in 0..11 { play_round(tab, []) }
+  expect tab.is_visible("Pip wins, 86 to 27.")
+  tab.click("See the fields")
+  try_again_from(tab, 3)
+  win(tab)
+  for _ in 0..2 {
+    expect tab.texts(css(".harvest .second-try")) == ["Second try"]
+    expect tab.is_visible("Pip won the first try, 94 to 1.") and badges(tab) == []
+    tab.reload()
+  }
+
+  tab.click("Play again")
+  tab.type(css("input[inputmode]"), "16")
+  tab.click("Start")
+  win(tab)
+  expect not tab.is_visible("Second try") and badges(tab) == ["Pip"]
+}
+
+test "declining to try again changes nothing" {
+  tab = won_game()
+  choose_turn(tab, 9)
+  tab.click("Try again from here")
+  if each(true, false) { tab.click("Cancel") } else { tab.press("escape") }
+  expect tab.stored(:local, "shadow-tax") == finished_game
+  expect tab.is_visible("Looking back at turn 9") and tab.count(css("dialog")) == 0
+}
+
+const refusal = "The game has changed in another tab, so it’s been left as it is."
+
+test "a new game that another tab starts before the answer is left alone" {
+  tab = won_game()
+  other = open_tab("/")
+  choose_turn(tab, 9)
+  tab.click("Try again from here")
+  other.click("Play again")
+  other.click("Start")
+  play_round(other, [])
+  started = other.stored(:local, "shadow-tax")
+  tab.click("Try again")
+  expect tab.is_visible(refusal) and tab.stored(:local, "shadow-tax") == started
+  for shown in [tab, other] {
+    expect shown.is_visible("Turn 3 of 24") and not shown.is_visible("Second try")
+  }
+}
+
+test "so is a game that another tab has finished, whether or not this one has heard of it" {
+  tab = won_game()
+  choose_turn(tab, 9)
+  tab.click("Try again from here")
+  unseen = json.encode(Record { moves: List.filled(24, []) })
+  tab.store(:local, "shadow-tax", unseen, is_heard: each(true, false))
+  tab.click("Try again")
+  expect tab.is_visible(refusal) and tab.stored(:local, "shadow-tax") == unseen
+  expect tab.is_visible("valley 16") and not is_in_the_past(tab)
 }

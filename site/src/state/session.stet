@@ -46,6 +46,13 @@ pub fn start(against: Rival, valley_number: ValleyNumber) -> Bool {
   is_started
 }
 
+// Returns false if the saved game is no longer `seen`. This tab then shows the one that is.
+pub fn try_again(turn: Size, seen: Record) -> Bool {
+  is_rewound = @saved.change(it => it.try_again(turn, seen))
+  start_afresh()
+  is_rewound
+}
+
 // Returns false if the hint mustn't be shown.
 pub fn spend_hint() -> Bool {
   (turn, seen) = (@game.turns.size, @record)
@@ -106,9 +113,11 @@ task play_for_rival {
 
 pub fn has_beaten(other: Rival) -> Bool { @beaten.value.has(other) }
 
-task remember_win {
-  run while @latest.outcome() is some(:won(:player))
+live badge = @record.badge()
 
-  loser = @rival
+task remember_win {
+  restart on @badge
+
+  loser = @badge else return
   @beaten.change(it => if not it.has(loser) { it.push(loser) })
 }
