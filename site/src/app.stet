@@ -41,15 +41,14 @@ view Page() {
       <div class="desk">
         if looking_back.past is some(past) {
           <PastBar past={past}/>
-          <Forecast/>
         } else if session.game.is_over() {
           <button id="result" class="primary result" on.click={dialogs.open(:harvest)}>
             "See the result"
           </button>
         } else {
           <WordBar/>
-          <Forecast/>
         }
+        if not looking_back.outlook.forecast.is_empty() { <Forecast/> }
         <Ledger/>
       </div>
     </div>

@@ -1,6 +1,6 @@
 import json
 import test_tabs { BrowserTab, css }
-import ../helpers { click_fields, first_game, seventh_turn, teeth, wait_for_turn }
+import ../helpers { choose_turn, click_fields, first_game, seventh_turn, teeth, wait_for_turn }
 import ../rules/record { Record }
 
 with test_tabs
@@ -68,4 +68,13 @@ test "the forecast shows what a word would take from the rival" {
   expect tab.texts(css(".tax .rival")) == ["1", "0", "1", "3", "2"]
   click_fields(tab, [6, 7, 1])
   expect tab.texts(css(".tax .rival")) == ["1", "0", "0", "1", "2"]
+}
+
+test "a map that had the focus in the past isn't still outlined on returning" {
+  tab = seventh_turn()
+  choose_turn(tab, 1)
+  tab.focus(css(".day:nth-child(4)"))
+  expect transform(tab, ".coming") == "translate(208 500)"
+  tab.press("escape")
+  expect tab.texts(css(".outlined .when")) == ["+1"]
 }
