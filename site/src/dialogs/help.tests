@@ -25,3 +25,10 @@ test "the rules say where the words come from, and a phone can still reach their
   tab.click("To the fields")
   expect not tab.is_visible("Spell to claim")
 }
+
+test "the rules mention looking back and trying again" {
+  tab = open_tab("/")
+  for words in ["look back", "what you missed", "try again", "no badge"] {
+    expect tab.has_text(css(".help"), words)
+  }
+}
