@@ -21,6 +21,9 @@ with Speaker = WebAudio {}
 // Every note goes through `ring`, whose claims say when one may sound.
 claim never uses Speaker.play except [sound.ring]
 
+// No turn is dropped until the player has agreed to it.
+claim before session.try_again(_, _) { dialog.confirm returned true }
+
 const config = site.Config { base: "./" }
 
 table season(turns_played: Int) -> Literal {

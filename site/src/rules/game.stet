@@ -76,6 +76,9 @@ pub fn Game.outlook(self) -> Outlook {
   }
 }
 
+// Where the kingdom has been, and then where the forecast says that it's going.
+pub spec fn Game.known_route(self) -> [Plot] { @route.first_items(@turns.size + 5) }
+
 // Whether a plot is a field that the shadow is on this turn.
 spec fn is_dark(game: Game, plot: Plot) -> Bool {
   not game.is_over() and is_field(plot) and is_shaded(plot, game.route[game.turns.size])

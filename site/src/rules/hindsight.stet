@@ -34,10 +34,47 @@ pub data PastTurn {
 
 // This is none for a turn that hasn't been played.
 pub fn look_back(record: Record, turn: Size) -> PastTurn? {
+  spec now = record.replay()
+  claim (result is none) == (turn >= now.turns.size)
+
+  // It's the game that stood then, with the word and the tax that the ledger has.
+  claim if result is some(past) {
+    record.game_at(turn) is some(then)
+      and identical(past.outlook, then.outlook())
+      and past.purses == then.purses
+  }
+
+  claim if result is some(past) {
+    past.turn == turn
+      and past.played.fields == now.turns[turn].fields
+      and past.played.word == now.turns[turn].word
+      and past.tax == now.turns[turn].tax
+  }
+
+  // Just the player's turns have a hint, and not until the harvest.
+  claim if result is some(past) {
+    (past.hint?.fields else [])
+      == if now.turns.size == 24 and turn % 2 == 0 { rival.hint(past.outlook) } else { [] }
+  }
+
+  // Nothing is given away: no word that nobody has played, and none of the route that's still
+  // hidden.
+  claim if now.turns.size < 24 { result?.hint is none }
+  claim if result is some(past) { now.known_route()[turn..].starts_with(past.outlook.forecast) }
+
   game = record.replay()
   entry = try game.turns.get(turn)
-  then = record.before_turn(turn).replay()
+  cut = record.before_turn(turn)
+  then = cut.replay()
+  prove cut.moves == record.moves[..turn]
+  prove record.game_at(turn) is not none
+  prove identical(cut.game_at(turn), record.game_at(turn))
+  prove cut.moves[..turn] == cut.moves
+  prove then.turns.size == turn
+  prove identical(record.game_at(turn), some(then))
   outlook = then.outlook()
+  prove game.known_route().starts_with(then.known_route())
+  prove outlook.forecast == then.known_route()[turn..]
   hinted = if game.is_over() and entry.family == :player { rival.hint(outlook) } else { [] }
   PastTurn {
     turn,
@@ -51,12 +88,31 @@ pub fn look_back(record: Record, turn: Size) -> PastTurn? {
 
 // How much more the hint's word would have swung. It's 0 if the player did as well or better.
 pub fn PastTurn.miss(self) -> Int {
+  claim if @hint is some(hint) {
+    result
+      == max(0, hint.worth.gained + hint.worth.taken - @played.worth.gained - @played.worth.taken)
+  } else {
+    result == 0
+  }
+
   hint = @hint else return 0
   max(0, hint.swing() - @played.swing())
 }
 
 // This is the earliest of those that tie, and none if the player missed nothing.
 pub fn biggest_miss(record: Record) -> PastTurn? {
+  claim if result is some(biggest) {
+    biggest.miss() > 0 and identical(result, look_back(record, biggest.turn))
+  }
+
+  claim every turn in 0..24 {
+    if look_back(record, turn) is some(past) and past.miss() > 0 {
+      result is some(biggest)
+        and (past.miss() < biggest.miss()
+          or (past.miss() == biggest.miss() and biggest.turn <= turn))
+    }
+  }
+
   var biggest: PastTurn? = none
   for turn in 0..turn_count {
     past = look_back(record, turn) else continue

@@ -40,7 +40,11 @@ pub view Scene() {
       <Kingdom over={outlook.forecast.first()}/>
       if looking_back.choice is some(choice) { <Seized fields={choice.seized}/> }
       <Course forecast={outlook.forecast} outlined={forecast.outlined}/>
-      <Trail fields={chosen} family={outlook.mover} is_word={draft.can_claim or looking_back.shows_hint}/>
+      <Trail
+        fields={chosen}
+        family={outlook.mover}
+        is_word={draft.can_claim or looking_back.shows_hint}
+      />
       if looking_back.is_open { <Steps fields={chosen}/> }
     </g>
     for field in plots.filter(is_field) {
