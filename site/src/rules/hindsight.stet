@@ -115,6 +115,14 @@ pub fn biggest_miss(record: Record) -> PastTurn? {
 
   var biggest: PastTurn? = none
   for turn in 0..turn_count {
+    invariant if biggest is some(best) { best.turn < turn and best.miss() > 0 }
+    invariant every earlier in 0..turn {
+      if look_back(record, earlier) is some(past) and past.miss() > 0 {
+        biggest is some(best)
+          and (past.miss() < best.miss() or (past.miss() == best.miss() and best.turn <= earlier))
+      }
+    }
+
     past = look_back(record, turn) else continue
     if past.miss() > (biggest?.miss() else 0) { biggest = past }
   }

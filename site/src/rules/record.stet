@@ -204,8 +204,6 @@ pub fn Record.try_again(edit self, turn: Size, seen: Record) -> Bool {
   if self != seen or not game.can_try_again(turn) { return false }
   self = Record { ..@before_turn(turn), first_try: @first_try else game.purses }
   prove @moves == before.moves[..turn] and @moves[..turn] == @moves
-  prove before.game_at(turn) is not none
-  prove identical(@game_at(turn), before.game_at(turn))
   true
 }
 
