@@ -14,3 +14,11 @@ h2 { margin: 0; font-size: 2.1rem }
 }
 
 .miss p { flex: 1; color: var(--ink) }
+
+/* On a phone that's on its side, the chart goes beside the rest, so that the verdict stays in view. */
+@media (orientation: landscape) and (max-height: 32rem) {
+  .harvest-dialog { width: 44rem; max-width: calc(100vw - 2rem) }
+  .harvest { grid-template-columns: 1fr 1fr; gap: 0.5rem 1rem; align-items: center }
+  .harvest > * { grid-column: 2 }
+  .harvest > :global(svg) { grid-area: 1 / 1 / span 5 }
+}

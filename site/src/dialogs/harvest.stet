@@ -31,7 +31,7 @@ pub view Harvest() {
   own_words = session.game.turns.filter(turn => turn.family == :player).map(turn => turn.word)
   longest = own_words.max_by(word => word.size) else ""
 
-  <Dialog aria-labelledby="verdict" on.close={dialogs.close()}>
+  <Dialog class="harvest-dialog" aria-labelledby="verdict" on.close={dialogs.close()}>
     <div class="harvest">
       <hgroup>
         <p>"The harvest is in for valley {session.record.valley_number}"</p>

@@ -118,3 +118,22 @@ test "a second try's harvest says if the first was a tie" {
   expect tab.is_visible("Pip wins, 5 to 1.")
     and tab.is_visible("The first try was a tie, at 3 each.")
 }
+
+test "a second try's verdict and buttons fit on a phone together" {
+  set_time_limit(120s)
+  (width, height) = each((360, 640), (667, 375), (844, 390))
+  tab = first_game()
+  tab.resize(width, height)
+  second = Record {
+    ..json.decode<Record>(finished_game),
+    first_try: Coins { player: 1, rival: 94 },
+  }
+
+  tab.store(:local, "shadow-tax", json.encode(second))
+  frame = tab.bounding_box(css("dialog"))
+  expect frame.y >= 0.0 and frame.y + frame.height <= F64(height)
+  for target in [css("#verdict"), "Look back", "Play again"] {
+    box = tab.bounding_box(target)
+    expect box.y >= frame.y and box.y + box.height <= frame.y + frame.height
+  }
+}

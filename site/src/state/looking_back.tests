@@ -308,3 +308,11 @@ test "so is a game that another tab has finished, whether or not this one has he
   expect tab.is_visible(refusal) and tab.stored(:local, "shadow-tax") == unseen
   expect tab.is_visible("valley 16") and not is_in_the_past(tab)
 }
+
+test "random clicks and keys break nothing after the harvest" {
+  set_time_limit(120s)
+  tab = won_game()
+  choose_turn(tab, 9)
+  tab.run_random_steps(100)
+  expect tab.count(css(".field")) == 59
+}
