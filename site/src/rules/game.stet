@@ -79,6 +79,12 @@ pub fn Game.outlook(self) -> Outlook {
 // Where the kingdom has been, and then where the forecast says that it's going.
 pub spec fn Game.known_route(self) -> [Plot] { @route.first_items(@turns.size + 5) }
 
+// The route from a turn onward, as far as the forecast has shown it. The first turn is 0.
+pub fn Game.route_from(self, turn: Size) -> [Plot] {
+  end = min(@turns.size + forecast_turns, turn_count)
+  @route[min(turn, end)..end]
+}
+
 // Whether a plot is a field that the shadow is on this turn.
 spec fn is_dark(game: Game, plot: Plot) -> Bool {
   not game.is_over() and is_field(plot) and is_shaded(plot, game.route[game.turns.size])

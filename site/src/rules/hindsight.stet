@@ -1,10 +1,13 @@
 // What's shown of a turn that has been played, and what the player missed.
 import ./game { Coins }
-import ./outlook { Outlook, Worth }
+import ./outlook { Outlook, Worth, forecast_turns }
 import ./record { Record }
 import ./rival
 import ./route { turn_count }
 import ./valley { Plot }
+
+// How many turns of the route are shown after a past turn's forecast.
+const further_turns = 5
 
 // A word, as it looked before it was claimed. `seized` has those of its fields that were the other
 // family's. A pass has no fields.
@@ -26,6 +29,8 @@ fn Choice.swing(self) -> Int { @worth.gained + @worth.taken }
 pub data PastTurn {
   turn: Size,
   outlook: Outlook,
+  // Where the kingdom goes after that forecast. It stops at the end of the present one.
+  further: List<Plot>,
   purses: Coins,
   played: Choice,
   tax: Coins,
@@ -79,11 +84,17 @@ pub fn look_back(record: Record, turn: Size) -> PastTurn? {
   PastTurn {
     turn,
     outlook,
+    further: game.route_from(turn + forecast_turns).first_items(further_turns),
     purses: then.purses,
     played: choice(outlook, entry.fields),
     tax: entry.tax,
     hint: if hinted.is_empty() { none } else { choice(outlook, hinted) },
   }
+}
+
+// The coins that these fields were due over the further turns, whoever held them.
+pub fn PastTurn.due_further(self, fields: [Plot]) -> Int {
+  @further.sum(kingdom => fields.count(field => valley.is_shaded(field, kingdom)))
 }
 
 // How much more the hint's word would have swung. It's 0 if the player did as well or better.

@@ -1,7 +1,7 @@
 import json
 import ../helpers { finished_game }
 import ./game { Game }
-import ./land { Family, Land }
+import ./land { Family, Land, is_field }
 import ./record { ValleyNumber }
 import ./rival { Rival }
 
@@ -74,6 +74,56 @@ test "every turn looks as it did when it was played" (valley_number: ValleyNumbe
     expect shown.outlook == then.outlook() and shown.purses == then.purses
     expect shown.played == slow_choice(then.outlook(), record.moves[turn])
     expect shown.tax == record.replay().turns[turn].tax
+  }
+}
+
+test "the route goes on for five turns after a past forecast, or until the harvest" {
+  (turn, further, due): (Size, List<Plot>, Int) = each(
+    (2, [46, 53, 54, 48, 40], 0),
+    (3, [53, 54, 48, 40, 32], 3),
+    (8, [24, 16, 9, 8, 7], 0),
+    (12, [7, 13, 21, 30, 38], 10),
+    (16, [38, 46, 53], 0),
+    (18, [53], 1),
+    (19, [], 0),
+    (23, [], 0),
+  )
+  shown = past(won_game(), turn)
+  expect shown.further == further and shown.due_further(shown.played.fields) == due
+}
+
+test "during a game, it stops where the present forecast does" {
+  record = won_game().before_turn(12)
+  expect record.replay().outlook().forecast == [32, 24, 16, 9, 8]
+  expect past(record, 7).further == [32, 24, 16, 9, 8] and past(record, 8).further == [24, 16, 9, 8]
+  expect past(record, 11).further == [8]
+}
+
+// What a family would be paid over these turns, if it held just these fields.
+fn slow_due(land: Land, fields: [Plot], route: [Plot]) -> Int {
+  var held = copy land
+  held.grant(valley.plots.filter(is_field), :rival)
+  held.grant(fields, :player)
+  forecast_tax(held, :player, route)
+}
+
+test "the further route is where the kingdom went, as far as a forecast has shown" (
+  valley_number: ValleyNumber,
+  passes: [u8],
+  stop: u8,
+) {
+  set_time_limit(120s)
+  (record, history) = play_out(valley_number, passes)
+  played = stop % 25
+  for turn in 0..played {
+    var went = List<Plot>()
+    for later in turn + 5..turn + 10 {
+      if later < 24 and later < played + 5 { went.push(history[later].outlook().forecast[0]) }
+    }
+
+    (shown, fields) = (past(record.before_turn(played), turn), record.moves[turn])
+    expect shown.further == went
+    expect shown.due_further(fields) == slow_due(history[turn].land, fields, went)
   }
 }
 
