@@ -13,6 +13,7 @@
   --royal: #513d96;
   --gold: #f9c838;
   --sepia: #5e4023;
+  --mint: #3df0b0;
 }
 
 .player { --family: #24589e; --family-soil: #8fc1f7 }

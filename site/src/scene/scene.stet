@@ -6,7 +6,7 @@ import ../state/draft
 import ../state/looking_back
 import ../state/session
 import ./backdrop { Backdrop }
-import ./course { Course }
+import ./course { Course, FurtherCourse }
 import ./dragging
 import ./field { Field }
 import ./ground { Ground }
@@ -45,7 +45,10 @@ pub view Scene() {
         family={outlook.mover}
         is_word={draft.can_claim or looking_back.shows_hint}
       />
-      if looking_back.is_open { <Steps fields={chosen}/> }
+      if looking_back.past is some(past) {
+        <FurtherCourse forecast={outlook.forecast} further={past.further} chain={chosen}/>
+        <Steps fields={chosen}/>
+      }
     </g>
     for field in plots.filter(is_field) {
       <Field field={field} outlook={outlook} is_chosen={chosen.has(field)}/>
