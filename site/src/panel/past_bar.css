@@ -21,4 +21,5 @@ h3 {
 p { margin: 0; font-size: 0.92rem; line-height: 1.35; text-align: center; text-wrap: balance }
 .story { min-height: 2.7em }
 .missed { margin-top: 0.35rem; font-weight: 600; color: var(--sepia) }
+.afterward :global(svg) { display: inline; margin-inline-end: 0.25em; fill: var(--mint) }
 [aria-pressed="true"] { color: var(--ink); background: var(--gold) }

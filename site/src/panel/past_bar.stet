@@ -1,6 +1,7 @@
 // What happened on an earlier turn, and the buttons that move between turns.
 import icons { Icon }
 import ../rules/hindsight { Choice, PastTurn }
+import ../rules/valley { Plot }
 import ../state/looking_back
 import ../state/session
 
@@ -22,7 +23,11 @@ pub view PastBar(past: PastTurn) {
     </div>
     <div role="status">
       <p class="story">{story(past)}</p>
-      if past.hint is some(hint) { <p class="missed">{describe_hint(hint, past.miss())}</p> }
+      if not looking_back.shows_hint { <Afterward past={past} fields={past.played.fields}/> }
+      if past.hint is some(hint) {
+        <p class="missed">{describe_hint(hint, past.miss())}</p>
+        if looking_back.shows_hint { <Afterward past={past} fields={hint.fields}/> }
+      }
     </div>
     if session.game.can_try_again(past.turn) {
       <div class="buttons">
@@ -35,6 +40,21 @@ pub view PastBar(past: PastTurn) {
       </div>
     }
   </section>
+}
+
+// What a word's fields were due along the further arrows. It says "its", so it goes just after the
+// sentence that names the word.
+view Afterward(past: PastTurn, fields: [Plot]) {
+  if fields.is_empty() or past.further.is_empty() { return }
+
+  turns = past.further.size.with_noun("turn", "turns")
+  due = past.due_further(fields)
+  amount = if due == 0 { "none" } else { due.with_noun("coin", "coins") }
+
+  <p class="afterward">
+    <Icon name={icons.arrow_big_right}/>
+    "Over the {turns} after the forecast, its fields were due {amount}."
+  </p>
 }
 
 fn story(past: PastTurn) -> Text {

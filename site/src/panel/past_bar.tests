@@ -1,6 +1,6 @@
 import json
 import test_tabs { BrowserTab, css, wait }
-import ../helpers { choose_turn, fields_with, finished_game, first_game, won_game }
+import ../helpers { choose_turn, fields_with, finished_game, first_game, seventh_turn, won_game }
 import ../rules/record { Record }
 
 with test_tabs
@@ -59,4 +59,52 @@ test "a turn that had no word to hint at can still be tried again" {
   choose_turn(tab, 1)
   expect missed(tab) == [] and not tab.is_visible("Show the hint")
   expect tab.is_visible("Try again from here")
+}
+
+fn afterward(tab: BrowserTab) -> Text { tab.texts(css(".afterward")).join("") }
+
+test "a sentence says what the word's fields were due along the further arrows" {
+  (turn, sentence) = each(
+    (4, "Over the 5 turns after the forecast, its fields were due 3 coins."),
+    (3, "Over the 5 turns after the forecast, its fields were due none."),
+    (17, "Over the 3 turns after the forecast, its fields were due none."),
+    (19, "Over the 1 turn after the forecast, its fields were due 1 coin."),
+    (20, ""),
+  )
+  tab = won_game()
+  choose_turn(tab, turn)
+  expect afterward(tab) == sentence
+}
+
+test "that sentence follows the word whose chain is drawn, and counts toward no miss" {
+  tab = won_game()
+  choose_turn(tab, 13)
+  story = "You claimed MATZOT, which added 7 forecast coins and took 6. The tax was 2 for you and 4 for Silas."
+  hint = "The hint was DELTA, which adds 5 forecast coins and takes none."
+  expect tab.texts(css(".past-bar p"))
+    == [story, "Over the 5 turns after the forecast, its fields were due 10 coins.", hint]
+  tab.click("Show the hint")
+  expect tab.texts(css(".past-bar p"))
+    == [story, hint, "Over the 5 turns after the forecast, its fields were due 9 coins."]
+}
+
+test "a pass has no such sentence until its hint is shown" {
+  tab = won_game()
+  choose_turn(tab, 9)
+  expect afterward(tab) == ""
+  tab.click("Show the hint")
+  expect afterward(tab) == "Over the 5 turns after the forecast, its fields were due 1 coin."
+  expect missed(tab)[0].ends_with("You missed by 19.")
+}
+
+test "during a game, it counts no turn beyond the present forecast" {
+  tab = seventh_turn()
+  choose_turn(tab, 1)
+  expect afterward(tab) == "Over the 5 turns after the forecast, its fields were due 8 coins."
+
+  // KNEE is on 6, 1, 2 and 3. The kingdom shades one from 13, three from 7, and two from 8.
+  choose_turn(tab, 4)
+  expect afterward(tab) == "Over the 3 turns after the forecast, its fields were due 6 coins."
+  choose_turn(tab, 6)
+  expect afterward(tab) == "Over the 1 turn after the forecast, its fields were due none."
 }
