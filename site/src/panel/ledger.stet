@@ -6,6 +6,10 @@ import ../rules/land { Family }
 import ../state/looking_back
 import ../state/session
 
+// On these screens, ledger.css pins the ledger to the foot of the panel while looking back. On any
+// other, going to a row would scroll the valley or the buttons away.
+const laptop = "(orientation: landscape) and (width > 38rem) and (height >= 36rem)"
+
 data Entry { number: Int, family: Family, word: Text, yours: Int, theirs: Int }
 Entry is Fields
 
@@ -27,7 +31,24 @@ pub view Ledger() {
   // A whole game fits on the table's first page.
   live table = data_table.table(@entries, row => "{row.number}", @columns)
 
-  <section class="ledger" aria-labelledby="ledger-title">
+  task follow_shown_turn {
+    run while looking_back.is_open
+
+    // The hint's sentence can shrink the ledger, and the rival's move pushes its rows down.
+    restart on looking_back.turns_done, looking_back.shows_hint, @entries.size
+
+    if Window.matches_media(laptop) {
+      Window.scroll_into_view("turn-{looking_back.turns_done + 1}")
+    }
+  }
+
+  task return_to_latest_turn {
+    run while not looking_back.is_open
+
+    Window.scroll("ledger-rows", 0, 0)
+  }
+
+  <section class="ledger" class.pinned={looking_back.is_open} aria-labelledby="ledger-title">
     <h2 id="ledger-title">
       "Ledger "
       if session.record.first_try is not none { <span class="second-try">"Second try"</span> }
@@ -36,7 +57,7 @@ pub view Ledger() {
     if @entries.is_empty() {
       <p class="muted">"Each turn’s word and tax will be written here."</p>
     } else {
-      <data_table.Table table={@table} label="Ledger" cards={false}>
+      <data_table.Table id="ledger-rows" table={@table} label="Ledger" cards={false}>
         view cell(row, field) {
           if field == "word" {
             <button

@@ -23,3 +23,8 @@ p { margin: 0; font-size: 0.92rem; line-height: 1.35; text-align: center; text-w
 .missed { margin-top: 0.35rem; font-weight: 600; color: var(--sepia) }
 .afterward :global(svg) { display: inline; margin-inline-end: 0.25em; fill: var(--mint) }
 [aria-pressed="true"] { color: var(--ink); background: var(--gold) }
+
+/* This leaves a laptop room for both the forecast and the ledger. */
+@media (orientation: landscape) and (max-height: 48rem) {
+  p { font-size: 0.87rem; line-height: 1.3 }
+}
