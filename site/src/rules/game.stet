@@ -81,6 +81,9 @@ pub spec fn Game.known_route(self) -> [Plot] { @route.first_items(@turns.size + 
 
 // The route from a turn onward, as far as the forecast has shown it. The first turn is 0.
 pub fn Game.route_from(self, turn: Size) -> [Plot] {
+  claim result.size == max(0, min(24, @turns.size + 5) - turn)
+  claim every ahead, kingdom in result { kingdom == @route[turn + ahead] }
+
   end = min(@turns.size + forecast_turns, turn_count)
   @route[min(turn, end)..end]
 }

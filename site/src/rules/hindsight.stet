@@ -62,6 +62,16 @@ pub fn look_back(record: Record, turn: Size) -> PastTurn? {
       == if now.turns.size == 24 and turn % 2 == 0 { rival.hint(past.outlook) } else { [] }
   }
 
+  // The further route has the five turns after the forecast, unless the harvest or the end of the
+  // present forecast comes first.
+  claim if result is some(past) {
+    past.further.size == max(0, min(5, min(24, now.turns.size + 5) - (turn + 5)))
+  }
+
+  claim if result is some(past) {
+    every ahead, kingdom in past.further { kingdom == now.known_route()[turn + 5 + ahead] }
+  }
+
   // Nothing is given away: no word that nobody has played, and none of the route that's still
   // hidden.
   claim if now.turns.size < 24 { result?.hint is none }
@@ -92,8 +102,36 @@ pub fn look_back(record: Record, turn: Size) -> PastTurn? {
   }
 }
 
+// Whether the player saw the kingdom over this plot on that turn, or sees it in the forecast now.
+spec fn has_been_shown(record: Record, turn: Int, kingdom: Plot) -> Bool {
+  now = record.replay()
+  if turn >= now.turns.size {
+    return now.outlook().forecast.get(turn - now.turns.size) == kingdom
+  }
+
+  record.game_at(turn) is some(then) and then.outlook().forecast.first() == kingdom
+}
+
+proof fn known_route_has_been_shown(record: Record, turn: Int) {
+  claim if record.replay() returns now and 0 <= turn < now.known_route().size {
+    has_been_shown(record, turn, now.known_route()[turn])
+  }
+}
+
+// A further arrow never tells the player anything new about the route.
+pub proof fn further_route_gives_nothing_away(record: Record, turn: Size, ahead: Size) {
+  claim if look_back(record, turn) is some(past) and past.further.get(ahead) is some(kingdom) {
+    has_been_shown(record, turn + 5 + ahead, kingdom)
+  }
+
+  known_route_has_been_shown(record, turn + 5 + ahead)
+}
+
 // The coins that these fields were due over the further turns, whoever held them.
 pub fn PastTurn.due_further(self, fields: [Plot]) -> Int {
+  // Each field is due one coin for each of those turns that shades it.
+  claim result == fields.sum(field => @further.count(kingdom => valley.is_shaded(field, kingdom)))
+
   @further.sum(kingdom => fields.count(field => valley.is_shaded(field, kingdom)))
 }
 
