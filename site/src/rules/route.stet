@@ -49,6 +49,7 @@ fn wander(edit rng: Rng) -> List<Plot> {
   var route: List<Plot> = [arrival]
   var heading = if rng.float() < 0.5 { Direction.southeast } else { Direction.southwest }
   while route.size < turn_count {
+    // Each step keeps this, so it holds wherever the route ends.
     invariant drifts(route)
 
     ways = ways_on(route[route.size - 1], heading)
