@@ -45,7 +45,7 @@ pub view Help() {
         "Your word can take your rival’s fields, and theirs can take yours, but never while they’re in the shadow. So claim ahead of it. The dashes show where it goes next."
       </Lesson>
       <p>
-        "Choose a row of the ledger to look back at that turn. After the harvest you can also see what you missed, and try again from any of your turns, though a second try earns no badge."
+        "Choose a row of the ledger to look back at that turn, with green arrows for where the kingdom went next. After the harvest you can also see what you missed, and try again from any of your turns, though a second try earns no badge."
       </p>
       <details class="wide-only">
         <summary>"Keys"</summary>

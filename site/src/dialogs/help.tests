@@ -28,7 +28,7 @@ test "the rules say where the words come from, and a phone can still reach their
 
 test "the rules mention looking back and trying again" {
   tab = open_tab("/")
-  for words in ["look back", "what you missed", "try again", "no badge"] {
+  for words in ["look back", "green arrows", "what you missed", "try again", "no badge"] {
     expect tab.has_text(css(".help"), words)
   }
 }
