@@ -1,6 +1,8 @@
 import json
-import test_tabs { css, open_tab, wait }
-import ../helpers { click_fields, finished_game, first_game, purses, teeth, wait_for_turn, word }
+import test_tabs { BrowserTab, css, open_tab, wait }
+import ../helpers {
+  choose_turn, click_fields, finished_game, first_game, purses, teeth, wait_for_turn, word,
+}
 import ../rules/record { Record }
 
 with test_tabs
@@ -85,6 +87,62 @@ test "whatever a tab does, it leaves alone a saved game that it hasn't shown" {
   // It has caught up, so the next try will work.
   expect tab.is_visible("valley {unseen.valley_number}")
   expect tab.is_visible("Turn {unseen.moves.size + 1} of 24")
+}
+
+// Everything that a player can do to the game or the badges.
+type Deed = word | pass | hint | new_game | win | second_try
+
+fn do(tab: BrowserTab, deed: Deed) {
+  match deed {
+    :word => {
+      tab.click("Hint (3)")
+      tab.click("Claim")
+    }
+    :pass => tab.click("Pass")
+    :hint => tab.click("Hint (3)")
+    :new_game => {
+      tab.click("New game")
+      tab.click("Granny")
+      tab.click("Start")
+    }
+    :win => {
+      wait(10s)
+      tab.click("See the fields")
+    }
+    :second_try => {
+      do(tab, :win)
+      choose_turn(tab, 9)
+      tab.click("Try again from here")
+      tab.click("Try again")
+    }
+  }
+
+  wait(10s)
+}
+
+// The game and the badges, as they are when the page is next opened.
+fn after_reload(tab: BrowserTab) -> Text {
+  tab.reload()
+  tab.click(if tab.is_visible("Play again") { "Play again" } else { "New game" })
+  (tab.texts(css("#panel")) + tab.texts(css(".rivals"))).join("\n")
+}
+
+test "whatever the player does outlasts a kill, which can undo every write to :local" {
+  set_time_limit(120s)
+  deed = each(Deed.word, :pass, :hint, :new_game, :win, :second_try)
+  tab = first_game()
+  if deed is :win | :second_try {
+    tab.store(:local, "shadow-tax", json.encode(json.decode<Record>(finished_game).before_turn(23)))
+  }
+
+  on_disk = Map.of(tab.stored_keys(:local), key => (key, tab.stored(:local, key)))
+  do(tab, deed)
+  left = after_reload(tab)
+  for key in tab.stored_keys(:local) {
+    tab.store(:local, key, on_disk.get(key) else none, is_heard: false)
+  }
+
+  expect after_reload(tab) == left
 }
 
 test "a saved game is played up to its first illegal move, and goes on from there" {
