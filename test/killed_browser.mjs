@@ -39,15 +39,38 @@ async function openWith(context, saved) {
   return browser
 }
 
-async function killAndReopen(browser) {
+async function killAndRestart(browser) {
   await sleep(2000)
   await browser.kill()
   await browser.launch()
+}
+
+async function killAndReopen(browser) {
+  await killAndRestart(browser)
   await browser.visit(site)
+}
+
+// Runs in the page. IndexedDB answers nothing until `wakeDisk` is called, as on a very slow disk.
+function holdDisk() {
+  const awake = new Promise(resolve => { window.wakeDisk = resolve })
+  const open = indexedDB.open.bind(indexedDB)
+  indexedDB.open = (...args) => {
+    const request = open(...args)
+    request.addEventListener("success", event => {
+      event.stopImmediatePropagation()
+      awake.then(() => request.dispatchEvent(new Event("success")))
+    }, { once: true })
+
+    return request
+  }
 }
 
 function waitFor(browser, text) {
   return browser.until(text => document.body.innerText.includes(text), text)
+}
+
+function waitForGranny(browser) {
+  return browser.until(() => document.querySelector(".purse.rival .name").textContent === "Granny")
 }
 
 async function badges(browser) {
@@ -83,4 +106,35 @@ describe("a browser that's killed", { concurrency: true }, () => {
     assert.deepEqual(await browser.texts(".purse .coins"), ["40", "2"])
     assert.deepEqual(await badges(browser), ["Silas"])
   })
+
+  test("keeps a win and its badge, beside an earlier release's", async context => {
+    const lastTurn = { ...wonGame, moves: wonGame.moves.slice(0, 23) }
+    const browser = await openWith(context, { "shadow-tax": lastTurn, "shadow-tax-beaten": ["maud"] })
+    await browser.click("Play again")
+    await browser.click("Granny")
+    await browser.click("Start")
+    await killAndReopen(browser)
+    await waitForGranny(browser)
+    assert.deepEqual(await badges(browser), ["Maud", "Silas"])
+  })
+
+  for (const ending of ["the disk answers", "it's killed again"]) {
+    test(`keeps a new game, though the older one is played on until ${ending}`, async context => {
+      const browser = await openWith(context, { "shadow-tax": { valley_number: 7, moves: [[], []] } })
+      await browser.click("New game")
+      await browser.click("Granny")
+      await browser.click("Start")
+      await killAndRestart(browser)
+      await browser.send("Page.enable")
+      await browser.send("Page.addScriptToEvaluateOnNewDocument", { source: `(${holdDisk})()` })
+      await browser.visit(site)
+      await browser.click("Pass")
+
+      // By then the rival has answered, and Chromium has written both moves to its disk.
+      await sleep(6000)
+      if (ending === "the disk answers") await browser.run(() => wakeDisk())
+      else await killAndReopen(browser)
+      await waitForGranny(browser)
+    })
+  }
 })

@@ -70,7 +70,7 @@ test "the player can't spell, pass or take a hint during the rival's turn" {
 
 test "a rival that has no word passes, and the game goes on" {
   tab = first_game()
-  tab.store(:local, "shadow-tax", `{"valley_number":4573}`)
+  tab.store(:unsent, "shadow-tax", `{"valley_number":4573}`)
   tab.click("Pass")
   wait_for_turn(tab, 3)
   expect advice(tab) == "Pip passed. Your turn."
@@ -119,14 +119,14 @@ test "there are three hints, and seeing one again is free" {
 
 test "the hint is IRONS, though AILERONS is worth more, since that isn't an everyday word" {
   tab = first_game()
-  tab.store(:local, "shadow-tax", `{"valley_number":2}`)
+  tab.store(:unsent, "shadow-tax", `{"valley_number":2}`)
   tab.click("Hint (3)")
   expect word(tab) == "IRONS"
 }
 
 test "the hint is a rare word in a valley that opens with no everyday one" {
   tab = first_game()
-  tab.store(:local, "shadow-tax", `{"valley_number":3460}`)
+  tab.store(:unsent, "shadow-tax", `{"valley_number":3460}`)
   tab.click("Hint (3)")
   expect word(tab) == "GENS" and tab.is_visible("Hint (2)")
   tab.click("Claim")
@@ -135,7 +135,7 @@ test "the hint is a rare word in a valley that opens with no everyday one" {
 
 test "with no word to claim, the hint is free and says to pass" {
   tab = first_game()
-  tab.store(:local, "shadow-tax", `{"valley_number":23292}`)
+  tab.store(:unsent, "shadow-tax", `{"valley_number":23292}`)
   tab.click("Hint (3)")
   expect tab.is_visible("There’s no word to suggest, so you may have to pass.")
   expect word(tab) == "" and tab.is_visible("Hint (3)")

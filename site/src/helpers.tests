@@ -35,14 +35,14 @@ pub fn first_game() -> BrowserTab {
 pub fn seventh_turn() -> BrowserTab {
   tab = first_game()
   moves = "[[28,19,20,13,14],[4,10,16,17],[],[6,1,2,3],[],[41,40,39,46]]"
-  tab.store(:local, "shadow-tax", `{"moves":` + moves + "}")
+  tab.store(:unsent, "shadow-tax", `{"moves":` + moves + "}")
   tab
 }
 
 // The finished game, with its harvest put away.
 pub fn won_game() -> BrowserTab {
   tab = first_game()
-  tab.store(:local, "shadow-tax", finished_game)
+  tab.store(:unsent, "shadow-tax", finished_game)
   tab.click("See the fields")
   tab
 }

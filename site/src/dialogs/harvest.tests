@@ -43,7 +43,11 @@ test "a whole game on the page ends as the same game does under the rules alone"
 
 fn after_only_passes(valley_number: ValleyNumber) -> BrowserTab {
   tab = first_game()
-  tab.store(:local, "shadow-tax", json.encode(Record { valley_number, moves: List.filled(24, []) }))
+  tab.store(:unsent, "shadow-tax", json.encode(Record {
+    valley_number,
+    moves: List.filled(24, []),
+  }))
+
   tab
 }
 
@@ -64,7 +68,7 @@ test "a loss is announced and charted, and earns no badge" {
 test "equal purses are announced as a tie, until another tab starts a new game" {
   tab = after_only_passes(2)
   expect tab.texts(css("#verdict")) == ["It’s a tie, at 3 each."]
-  tab.store(:local, "shadow-tax", json.encode(Record {}))
+  tab.store(:unsent, "shadow-tax", json.encode(Record {}))
   expect tab.count(css("#verdict")) == 0
 }
 
@@ -76,7 +80,7 @@ test "a tie earns no badge" {
 
 test "a win earns the badge of the rival who lost, and the next game has all its hints" {
   tab = first_game()
-  tab.store(:local, "shadow-tax", finished_game)
+  tab.store(:unsent, "shadow-tax", finished_game)
   tab.click("Play again")
   expect tab.texts(css(".rivals label:has(.badge) b")) == ["Silas"]
   tab.click("Start")
@@ -85,7 +89,7 @@ test "a win earns the badge of the rival who lost, and the next game has all its
 
 test "the harvest names the biggest miss, and Look back opens its turn" {
   tab = first_game()
-  tab.store(:local, "shadow-tax", finished_game)
+  tab.store(:unsent, "shadow-tax", finished_game)
   expect tab.is_visible("Your biggest miss was FIRES, on turn 9, by 19.")
   tab.click("Look back")
   expect tab.count(css("#verdict")) == 0 and tab.is_focused(css("#look-back-title"))
@@ -102,7 +106,7 @@ test "a player who played every hint's word missed nothing, and Look back opens 
   }
 
   tab = first_game()
-  tab.store(:local, "shadow-tax", json.encode(Record {
+  tab.store(:unsent, "shadow-tax", json.encode(Record {
     moves: game.turns.map(turn => turn.fields),
   }))
 
@@ -114,7 +118,7 @@ test "a player who played every hint's word missed nothing, and Look back opens 
 test "a second try's harvest says if the first was a tie" {
   tab = first_game()
   second = Record { moves: List.filled(24, []), first_try: Coins { player: 3, rival: 3 } }
-  tab.store(:local, "shadow-tax", json.encode(second))
+  tab.store(:unsent, "shadow-tax", json.encode(second))
   expect tab.is_visible("Pip wins, 5 to 1.")
     and tab.is_visible("The first try was a tie, at 3 each.")
 }
@@ -129,7 +133,7 @@ test "a second try's verdict and buttons fit on a phone together" {
     first_try: Coins { player: 1, rival: 94 },
   }
 
-  tab.store(:local, "shadow-tax", json.encode(second))
+  tab.store(:unsent, "shadow-tax", json.encode(second))
   frame = tab.bounding_box(css("dialog"))
   expect frame.y >= 0.0 and frame.y + frame.height <= F64(height)
   for target in [css("#verdict"), "Look back", "Play again"] {

@@ -33,7 +33,7 @@ test "a bad valley number, or Cancel, leaves the game alone" {
 
 test "a tab that hasn't heard of a game warns of it before Start ends it" {
   tab = first_game()
-  tab.store(:local, "shadow-tax", `{"moves":[[28,19,20,13,14],[]]}`, is_heard: false)
+  tab.store(:unsent, "shadow-tax", `{"moves":[[28,19,20,13,14],[]]}`, is_heard: false)
   start(tab, "Maud", "7")
   expect purses(tab) == ["5", "0"]
   expect tab.is_visible("Starting will end the game that you’re playing.")
@@ -45,7 +45,7 @@ test "a tab that hasn't heard of a game warns of it before Start ends it" {
 test "a game can be started when the last can't be read, or nothing can be saved" {
   tab = seventh_turn()
   if each(true, false) {
-    tab.store(:local, "shadow-tax", "junk")
+    tab.store(:unsent, "shadow-tax", "junk")
   } else {
     tab.set_storage_full(true)
     tab.click("Pass")

@@ -39,7 +39,7 @@ test "next turn's shadow is outlined, unless the pointer is on another turn" {
 }
 
 fn after_passes(tab: BrowserTab, turns: Int) {
-  tab.store(:local, "shadow-tax", json.encode(Record { moves: List.filled(turns, []) }))
+  tab.store(:unsent, "shadow-tax", json.encode(Record { moves: List.filled(turns, []) }))
 }
 
 test "next turn's shadow is outlined again when the forecast shrinks from under the pointer" {

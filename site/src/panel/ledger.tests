@@ -44,7 +44,7 @@ fn won_game_after(turns: Size) -> Text {
 fn laptop_after(turns: Size) -> BrowserTab {
   tab = first_game()
   tab.resize(1280, 720)
-  tab.store(:local, "shadow-tax", won_game_after(turns))
+  tab.store(:unsent, "shadow-tax", won_game_after(turns))
   tab
 }
 

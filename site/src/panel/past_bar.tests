@@ -37,12 +37,12 @@ test "the hint's chain can take the place of the player's, and that spends no hi
   expect chain(tab) == [48, 49, 54, 55]
   tab.click("Later")
   expect chain(tab) == [16, 23, 30, 31, 32, 38]
-  expect tab.stored(:local, "shadow-tax") == finished_game
+  expect tab.stored(:unsent, "shadow-tax") == finished_game
 }
 
 test "no hint is named until the last turn's coins have fallen" {
   tab = first_game()
-  tab.store(:local, "shadow-tax", json.encode(json.decode<Record>(finished_game).before_turn(23)))
+  tab.store(:unsent, "shadow-tax", json.encode(json.decode<Record>(finished_game).before_turn(23)))
   choose_turn(tab, 1)
   always(
     () => tab.is_visible("Show the hint") == (tab.count(css(".ledger b")) == 24),
@@ -54,7 +54,7 @@ test "no hint is named until the last turn's coins have fallen" {
 test "a turn that had no word to hint at can still be tried again" {
   tab = first_game()
   passes = Record { valley_number: 23292, moves: List.filled(24, []) }
-  tab.store(:local, "shadow-tax", json.encode(passes))
+  tab.store(:unsent, "shadow-tax", json.encode(passes))
   tab.click("See the fields")
   choose_turn(tab, 1)
   expect missed(tab) == [] and not tab.is_visible("Show the hint")

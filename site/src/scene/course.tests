@@ -48,12 +48,12 @@ test "further arrows go on from a past forecast's end for five turns, or until t
 
 test "during a game, there are further arrows only while looking back" {
   tab = seventh_turn()
-  saved = tab.stored(:local, "shadow-tax")
+  saved = tab.stored(:unsent, "shadow-tax")
   choose_turn(tab, 1)
   expect path(tab, "further") == [37, 38, 30, 21, 13, 7]
   tab.click("Back to the game")
   expect path(tab, "arrow") == [30, 21, 13, 7, 8] and path(tab, "further") == []
-  expect tab.stored(:local, "shadow-tax") == saved
+  expect tab.stored(:unsent, "shadow-tax") == saved
 }
 
 test "they stop where the present forecast does, even while a turn's coins are falling" {
@@ -100,7 +100,11 @@ test "a further arrow stands beside the forecast's on an edge that they share" {
   set_time_limit(120s)
   (valley_number, turn) = each((38, 1), (41, 16))
   tab = first_game()
-  tab.store(:local, "shadow-tax", json.encode(Record { valley_number, moves: List.filled(22, []) }))
+  tab.store(:unsent, "shadow-tax", json.encode(Record {
+    valley_number,
+    moves: List.filled(22, []),
+  }))
+
   choose_turn(tab, turn)
   expect 12.0 < clearance(tab, ".arrow") < 20.0
 }

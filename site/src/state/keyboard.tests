@@ -59,7 +59,7 @@ test "a word stops at eight letters" {
 
 test "a word of eight letters can be typed and claimed" {
   tab = first_game()
-  tab.store(:local, "shadow-tax", `{"valley_number":2}`)
+  tab.store(:unsent, "shadow-tax", `{"valley_number":2}`)
   type_word(tab, "ailerons")
   tab.press("enter")
   wait_for_turn(tab, 2)

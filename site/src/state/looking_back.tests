@@ -33,7 +33,7 @@ test "a ledger row shows its turn as it stood, and Escape returns to the half-sp
   at_second = picture(tab)
   wait_for_turn(tab, 3)
   type_word(tab, "mal")
-  (present, saved) = (picture(tab), tab.stored(:local, "shadow-tax"))
+  (present, saved) = (picture(tab), tab.stored(:unsent, "shadow-tax"))
   expect tab.name_of(field(13)).starts_with("U, yours")
   expect tab.name_of(field(14)).starts_with("M, yours")
 
@@ -59,7 +59,7 @@ test "a ledger row shows its turn as it stood, and Escape returns to the half-sp
   type_word(tab, "t")
   tab.press("escape")
   expect picture(tab) == present and word(tab) == "MAL"
-  expect tab.stored(:local, "shadow-tax") == saved
+  expect tab.stored(:unsent, "shadow-tax") == saved
 }
 
 test "nothing can be spelled, taken back or claimed while looking back" {
@@ -122,7 +122,7 @@ test "the rival finishes its turn without moving the view" {
 
 test "a harvest that comes while looking back is announced on returning" {
   tab = first_game()
-  tab.store(:local, "shadow-tax", json.encode(Record { moves: List.filled(23, []) }))
+  tab.store(:unsent, "shadow-tax", json.encode(Record { moves: List.filled(23, []) }))
   choose_turn(tab, 1)
   wait(10s)
   expect tab.count(css(".ledger b")) == 24 and tab.count(css("#verdict")) == 0
@@ -158,7 +158,7 @@ test "looking back ends when the rival's move finds that another tab has changed
   tab = seventh_turn()
   tab.click("Pass")
   choose_turn(tab, 2)
-  tab.store(:local, "shadow-tax", `{"valley_number":7,"moves":[[],[]]}`, is_heard: false)
+  tab.store(:unsent, "shadow-tax", `{"valley_number":7,"moves":[[],[]]}`, is_heard: false)
   wait(10s)
   expect not is_in_the_past(tab) and tab.is_visible("valley 7") and tab.is_enabled("Pass")
 }
@@ -186,7 +186,7 @@ fn try_again_from(tab: BrowserTab, number: Int) {
 }
 
 fn saved_record(tab: BrowserTab) -> Record {
-  json.decode<Record>(tab.stored(:local, "shadow-tax") else "\{}")
+  json.decode<Record>(tab.stored(:unsent, "shadow-tax") else "\{}")
 }
 
 // Plays one of the player's turns, and waits out the rival's.
@@ -276,7 +276,7 @@ test "declining to try again changes nothing" {
   choose_turn(tab, 9)
   tab.click("Try again from here")
   if each(true, false) { tab.click("Cancel") } else { tab.press("escape") }
-  expect tab.stored(:local, "shadow-tax") == finished_game
+  expect tab.stored(:unsent, "shadow-tax") == finished_game
   expect tab.is_visible("Looking back at turn 9") and tab.count(css("dialog")) == 0
 }
 
@@ -290,9 +290,9 @@ test "a new game that another tab starts before the answer is left alone" {
   other.click("Play again")
   other.click("Start")
   play_round(other, [])
-  started = other.stored(:local, "shadow-tax")
+  started = other.stored(:unsent, "shadow-tax")
   tab.click("Try again")
-  expect tab.is_visible(refusal) and tab.stored(:local, "shadow-tax") == started
+  expect tab.is_visible(refusal) and tab.stored(:unsent, "shadow-tax") == started
   for shown in [tab, other] {
     expect shown.is_visible("Turn 3 of 24") and not shown.is_visible("Second try")
   }
@@ -303,9 +303,9 @@ test "so is a game that another tab has finished, whether or not this one has he
   choose_turn(tab, 9)
   tab.click("Try again from here")
   unseen = json.encode(Record { moves: List.filled(24, []) })
-  tab.store(:local, "shadow-tax", unseen, is_heard: each(true, false))
+  tab.store(:unsent, "shadow-tax", unseen, is_heard: each(true, false))
   tab.click("Try again")
-  expect tab.is_visible(refusal) and tab.stored(:local, "shadow-tax") == unseen
+  expect tab.is_visible(refusal) and tab.stored(:unsent, "shadow-tax") == unseen
   expect tab.is_visible("valley 16") and not is_in_the_past(tab)
 }
 

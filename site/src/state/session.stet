@@ -1,4 +1,5 @@
 // The game that's being played, and the pacing of its turns.
+import json
 import storage
 import ../rules/game { Game, Turn }
 import ../rules/record { Record, ValleyNumber }
@@ -7,8 +8,29 @@ import ../rules/valley { Plot }
 import ./draft
 import ./looking_back
 
-live saved = storage.slot("shadow-tax", Record {}, on.outside_change: start_afresh())
-live beaten = storage.slot("shadow-tax-beaten", List<Rival>())
+// Earlier releases saved to :local. What they left stands in until there's a save in :unsent. It
+// isn't copied as the page opens, since a kill may have made a newer save seem to be missing.
+live old_saved = storage.slot("shadow-tax", Record {}, on.outside_change: follow_old_release())
+live old_beaten = storage.slot("shadow-tax-beaten", List<Rival>())
+
+// Only :unsent outlasts a browser that's killed. What the kill took comes back a moment after the
+// page opens, as an outside change.
+live saved = storage.slot(
+  "shadow-tax",
+  @old_saved.value,
+  from_text: read_record,
+  area: :unsent,
+  on.outside_change: start_afresh(),
+)
+
+live beaten = storage.slot("shadow-tax-beaten", @old_beaten.value, area: :unsent)
+
+// A damaged save opens as the first game, and not as the older one that's still in :local.
+fn read_record(text: Str) -> Record? { json.try_decode<Record>(text) else Record {} }
+
+fn follow_old_release() {
+  if @saved.found is none { start_afresh() }
+}
 
 // A turn is saved at once, but it's shown in stages. The fields change hands, the coins fall, and
 // only then does the page catch up with the new letters, the purses and the kingdom.

@@ -1,5 +1,5 @@
 import json
-import test_tabs { BrowserTab, css, open_tab, wait }
+import test_tabs { BrowserTab, css, open_blank_tab, open_tab, wait }
 import ../helpers {
   choose_turn, click_fields, finished_game, first_game, purses, teeth, wait_for_turn, word,
 }
@@ -34,7 +34,7 @@ test "two tabs share one game, and the rival moves only once" {
 
 test "a tab that hasn't heard of the last move can't pass for the rival" {
   tab = first_game()
-  tab.store(:local, "shadow-tax", `{"moves":[[28,19,20,13,14]]}`, is_heard: false)
+  tab.store(:unsent, "shadow-tax", `{"moves":[[28,19,20,13,14]]}`, is_heard: false)
   tab.click("Pass")
   wait_for_turn(tab, 3)
   expect tab.count(css(".soil.rival")) > 4
@@ -43,14 +43,14 @@ test "a tab that hasn't heard of the last move can't pass for the rival" {
 test "a tab that hasn't heard of the third hint can't give a fourth" {
   tab = first_game()
   spent = `{"moves":[[],[],[],[],[],[],[],[]],"hinted_turns":[2,4,6]}`
-  tab.store(:local, "shadow-tax", spent, is_heard: false)
+  tab.store(:unsent, "shadow-tax", spent, is_heard: false)
   tab.click("Hint (3)")
   expect word(tab) == "" and tab.is_visible("Turn 9 of 24") and tab.is_disabled("Hint (0)")
 }
 
 test "a tab that hasn't heard of a new game doesn't charge it for the old game's hint" {
   tab = first_game()
-  tab.store(:local, "shadow-tax", `{"valley_number":7}`, is_heard: false)
+  tab.store(:unsent, "shadow-tax", `{"valley_number":7}`, is_heard: false)
   tab.click("Hint (3)")
   expect word(tab) == "" and tab.is_visible("valley 7")
   tab.click("Hint (3)")
@@ -66,7 +66,7 @@ test "whatever a tab does, it leaves alone a saved game that it hasn't shown" {
   saving = each(Saving.word, :pass, :hint, :rivals_move, :new_game)
   unseen = each(Record { moves: [[], []] }, Record { valley_number: 7, hinted_turns: [0] })
   if saving == :rivals_move { tab.click("Pass") }
-  tab.store(:local, "shadow-tax", json.encode(unseen), is_heard: false)
+  tab.store(:unsent, "shadow-tax", json.encode(unseen), is_heard: false)
   match saving {
     :word => {
       click_fields(tab, teeth)
@@ -82,7 +82,7 @@ test "whatever a tab does, it leaves alone a saved game that it hasn't shown" {
   }
 
   wait(10s)
-  expect tab.stored(:local, "shadow-tax") == json.encode(unseen)
+  expect tab.stored(:unsent, "shadow-tax") == json.encode(unseen)
 
   // It has caught up, so the next try will work.
   expect tab.is_visible("valley {unseen.valley_number}")
@@ -147,7 +147,7 @@ test "whatever the player does outlasts a kill, which can undo every write to :l
 
 test "a saved game is played up to its first illegal move, and goes on from there" {
   tab = first_game()
-  tab.store(:local, "shadow-tax", each(`{"moves":[[0,60,30],[]]}`, `{"moves":[[99]]}`, "junk"))
+  tab.store(:unsent, "shadow-tax", each(`{"moves":[[0,60,30],[]]}`, `{"moves":[[99]]}`, "junk"))
   expect tab.is_visible("Turn 1 of 24")
   click_fields(tab, teeth)
   tab.click("Claim")
@@ -177,4 +177,54 @@ test "a saved game keeps a word that Granny would no longer play" {
   tab.store(:local, "shadow-tax", old_game)
   tab.reload()
   expect tab.is_visible("Turn 3 of 24") and tab.texts(css(".ledger b.rival")) == ["EROTIC"]
+}
+
+// Opens the page in a browser where an earlier release has left a game and a badge for Maud.
+fn after_old_release(old_game: Str) -> BrowserTab {
+  tab = open_blank_tab()
+  tab.store(:local, "shadow-tax-knows-rules", "true")
+  tab.store(:local, "shadow-tax", old_game)
+  tab.store(:local, "shadow-tax-beaten", `["maud"]`)
+  tab.visit("/")
+  tab
+}
+
+test "an earlier release's game and badges load, and its game stays gone once it's been replaced" {
+  tab = after_old_release(finished_game)
+  expect tab.is_visible("You win, 84 to 58!")
+  tab.click("Play again")
+  expect tab.texts(css(".rivals label:has(.badge) b")) == ["Maud", "Silas"]
+  tab.click("Pip")
+  tab.type(css("input[inputmode]"), "16")
+  tab.click("Start")
+  tab.reload()
+  expect tab.is_visible("Turn 1 of 24") and tab.is_visible("valley 16")
+  tab.click("New game")
+  expect tab.texts(css(".rivals label:has(.badge) b")) == ["Maud", "Silas"]
+}
+
+test "an earlier release's game goes on, even if nothing more can be saved" {
+  tab = after_old_release(`{"moves":[[28,19,20,13,14],[4,10,16,17]],"hinted_turns":[0]}`)
+  tab.set_storage_full(each(false, true))
+  tab.click("Pass")
+  wait_for_turn(tab, 5)
+  expect purses(tab) == ["13", "0"] and tab.is_visible("Hint (2)")
+}
+
+test "a tab of an earlier release is followed, but only until this one saves" {
+  tab = after_old_release(`{"moves":[[],[]]}`)
+  click_fields(tab, [18, 19])
+  tab.store(:local, "shadow-tax", `{"moves":[[],[],[],[]]}`)
+  expect tab.is_visible("Turn 5 of 24") and word(tab) == ""
+  tab.click("Hint (3)")
+  hint = word(tab)
+  tab.store(:local, "shadow-tax", `{"valley_number":7}`)
+  expect tab.is_visible("Turn 5 of 24") and word(tab) == hint and hint != ""
+}
+
+test "an earlier release's game doesn't take the place of a save that's damaged" {
+  tab = after_old_release(finished_game)
+  tab.store(:unsent, "shadow-tax", "junk")
+  tab.reload()
+  expect tab.is_visible("Turn 1 of 24") and tab.is_visible("valley 16")
 }

@@ -13,7 +13,7 @@ fn pitches() -> List<F64> { Speaker.play.calls.map(call => call.args.frequency) 
 // Pip answers with the four letters of MUSE, and the kingdom pays the player three coins.
 fn hear_pips_answer(tab: BrowserTab) {
   tab.store(:local, "shadow-tax-sound", "true")
-  tab.store(:local, "shadow-tax", `{"moves":[[28,19,20,13,14]]}`)
+  tab.store(:unsent, "shadow-tax", `{"moves":[[28,19,20,13,14]]}`)
   tab.reload()
   wait_for_turn(tab, 3)
 }
