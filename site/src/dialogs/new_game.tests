@@ -1,5 +1,8 @@
 import test_tabs { BrowserTab, css, wait }
-import ../helpers { click_fields, first_game, purses, seventh_turn, teeth, type_word, word }
+import ../helpers {
+  choose_turn, click_fields, finished_game, first_game, purses, seventh_turn, teeth, type_word,
+  word,
+}
 import ../rules/game { Game }
 import ../rules/rival { Rival }
 
@@ -113,4 +116,24 @@ test "a valley with no word to open with still begins if its number is typed" {
   expect valley_shown(tab) == "valley 23292" and tab.is_visible("Turn 1 of 24")
   tab.click("Hint (3)")
   expect tab.is_visible("There’s no word to suggest, so you may have to pass.")
+}
+
+const harvest_warning =
+  "Starting will replace the finished game, and you won’t be able to look back at it."
+
+test "Enter at the harvest opens New game with a warning, and goes no further" {
+  tab = first_game()
+  tab.store(:unsent, "shadow-tax", finished_game)
+  for _ in 0..3 { tab.press("enter") }
+  expect tab.stored(:unsent, "shadow-tax") == finished_game
+  expect tab.is_visible("Who farms next door?") and tab.is_visible(harvest_warning)
+  tab.click("Cancel")
+  choose_turn(tab, 9)
+  expect tab.is_visible("Looking back at turn 9")
+    and tab.has_text(css(".missed"), "You missed by 19.")
+  tab.click("New game")
+  tab.type(css("input[inputmode]"), "16")
+  tab.press("enter")
+  expect tab.is_visible("Turn 1 of 24") and valley_shown(tab) == "valley 16"
+  expect tab.texts(css(".purse .name")) == ["You", "Silas"]
 }
