@@ -1,9 +1,11 @@
-import test_tabs { BrowserTab, css, wait }
+import json
+import test_tabs { BrowserTab, becomes_true, css, wait }
 import ../helpers {
   choose_turn, click_fields, finished_game, first_game, purses, seventh_turn, teeth, type_word,
   word,
 }
 import ../rules/game { Game }
+import ../rules/record { Record }
 import ../rules/rival { Rival }
 
 with test_tabs
@@ -119,7 +121,7 @@ test "a valley with no word to open with still begins if its number is typed" {
 }
 
 const harvest_warning =
-  "Starting will replace the finished game, and you won’t be able to look back at it."
+  "Starting will replace the finished game, and you won't be able to look back at it."
 
 test "Enter at the harvest opens New game with a warning, and goes no further" {
   tab = first_game()
@@ -136,4 +138,55 @@ test "Enter at the harvest opens New game with a warning, and goes no further" {
   tab.press("enter")
   expect tab.is_visible("Turn 1 of 24") and valley_shown(tab) == "valley 16"
   expect tab.texts(css(".purse .name")) == ["You", "Silas"]
+}
+
+fn saved_moves(tab: BrowserTab) -> Size {
+  json.decode<Record>(tab.stored(:unsent, "shadow-tax") else "\{}").moves.size
+}
+
+// Opens New game when the won game has this many moves. If `is_fresh`, the last of them has only
+// just been made, and its coins have yet to fall.
+fn new_game_after(moves: Size, is_fresh: Bool) -> BrowserTab {
+  tab = first_game()
+  earlier = json.decode<Record>(finished_game).before_turn(if is_fresh { moves - 1 } else { moves })
+  tab.store(:unsent, "shadow-tax", json.encode(earlier))
+  if is_fresh and moves % 2 == 1 { tab.click("Pass") }
+  expect becomes_true(5s, () => saved_moves(tab) == moves)
+  tab.click(if tab.is_visible("Play again") { "Play again" } else { "New game" })
+  tab
+}
+
+test "New game warns of a game with any move in it, from the moment that the move is made" {
+  set_time_limit(120s)
+  (moves, is_fresh) = each((0, false), (1, true), (2, false), (23, true), (24, true), (24, false))
+  tab = new_game_after(moves, is_fresh)
+  expect tab.texts(css("dialog .warning")) == match moves {
+    0 => []
+    24 => [harvest_warning]
+    else => ["Starting will end the game that you’re playing."]
+  }
+}
+
+test "a key starts a game only from Start or the valley number, and New game opens on neither" {
+  set_time_limit(120s)
+  (key, tabs) = (each("enter", "shift+enter", "space"), each(0..4))
+  tab = new_game_after(24, false)
+  for _ in 0..tabs { tab.press("tab") }
+  (is_on_start, is_on_number) = (tab.is_focused("Start"), tab.is_focused(css("input[inputmode]")))
+  expect tabs > 0 or not (is_on_start or is_on_number)
+  tab.press(key)
+  expect (saved_moves(tab) == 0) == (is_on_start or (is_on_number and key != "space"))
+}
+
+test "on a small screen, the warning is in sight wherever a game can be started from" {
+  set_time_limit(120s)
+  (width, height) = each((320, 568), (360, 640), (844, 390))
+  tab = new_game_after(2, false)
+  tab.resize(width, height)
+  for control in [css("input[inputmode]"), "Start"] {
+    tab.focus(control)
+    (frame, warning) = (tab.bounding_box(css("dialog")), tab.bounding_box(css("dialog .warning")))
+    expect warning.y >= frame.y and warning.y + warning.height <= frame.y + frame.height
+    expect not warning.overlaps(tab.bounding_box(control))
+  }
 }
