@@ -17,3 +17,14 @@ form > * { margin: 0 }
 .rivals b { font: 700 1.1rem var(--font-heading) }
 .rivals small { display: block; color: var(--faded-ink) }
 .badge { margin-left: 0.5rem }
+
+/* On a small screen, Enter in the valley number can start a game before the form's end is in sight. */
+.warning {
+  position: sticky;
+  bottom: -1.5rem;
+  margin-block: -0.5rem;
+  padding-block: 0.5rem;
+  background: var(--parchment);
+}
+
+.new-game { scroll-padding-bottom: 6rem }

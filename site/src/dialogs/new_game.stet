@@ -1,6 +1,7 @@
 // Asks for a rival and a valley.
 import widgets/dialog { Dialog }
 import widgets/toasts
+import ../rules/game { Game }
 import ../rules/opening { good_valley_from, opens_well }
 import ../rules/record { ValleyNumber, valley_count }
 import ../rules/rival { Rival }
@@ -20,10 +21,16 @@ pub view NewGame() {
     }
   }
 
-  <Dialog aria-labelledby="new-game-title" on.close={dialogs.close()}>
+  <Dialog class="new-game" aria-labelledby="new-game-title" on.close={dialogs.close()}>
     <form on.submit={start()}>
       <h2 id="new-game-title">"Who farms next door?"</h2>
-      <div class="rivals" role="radiogroup" aria-labelledby="new-game-title">
+      // A browser would take Enter on a rival as a press of Start.
+      <div
+        class="rivals"
+        role="radiogroup"
+        aria-labelledby="new-game-title"
+        on.keydown={if event.key == "Enter" { event.prevent_default() }}
+      >
         for rival in Rival.all {
           <label>
             <input
@@ -47,15 +54,19 @@ pub view NewGame() {
         <input inputmode="numeric" placeholder="Any" value={edit @valley_number}/>
         <small>"A friend who enters the same number gets the same fields and route."</small>
       </label>
-      if not session.game.turns.is_empty() and not session.game.is_over() {
-        <p class="warning">"Starting will end the game that you’re playing."</p>
-      }
+      if warning(session.latest) is some(text) { <p class="warning">{text}</p> }
       <footer>
         <button type="button" on.click={dialogs.close()}>"Cancel"</button>
         <button class="primary">"Start"</button>
       </footer>
     </form>
   </Dialog>
+}
+
+fn warning(saved: Game) -> Text? {
+  if saved.turns.is_empty() { return none }
+  if not saved.is_over() { return "Starting will end the game that you’re playing." }
+  "Starting will replace the finished game, and you won't be able to look back at it."
 }
 
 fn valley_by_chance() -> ValleyNumber {

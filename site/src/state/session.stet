@@ -43,8 +43,9 @@ pub var rival_fields: List<Plot> = []
 
 pub live record = @saved.value
 pub live rival = @record.rival
-live latest = @record.replay()
 
+// The game as it's saved, and as it's shown, which is a turn behind during a playback.
+pub live latest = @record.replay()
 pub live game = @playback?.before else @latest
 
 pub live outlook = {
