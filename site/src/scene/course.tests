@@ -1,6 +1,6 @@
 import json
 import test_tabs { BoundingBox, BrowserTab, css, wait }
-import ../helpers { choose_turn, first_game, seventh_turn, won_game }
+import ../helpers { choose_turn, click_fields, first_game, seventh_turn, teeth, won_game }
 import ../rules/record { Record }
 
 with test_tabs
@@ -74,10 +74,13 @@ test "a second try's stop there too" {
   expect path(tab, "further") == [9, 8]
 }
 
-// The fewest pixels from the middle of a further arrow to the middle of one of these marks.
-fn clearance(tab: BrowserTab, mark: Str) -> F64 {
-  (arrows, marks) = (tab.bounding_boxes(css(".further")), tab.bounding_boxes(css(mark)))
-  arrows.flat_map(a => marks.map(b => gap(a, b))).min() else panic("there's nothing to measure")
+// The least distance from the middle of an arrow to the middle of one of these marks, in the units
+// of the picture.
+fn clearance(tab: BrowserTab, arrow: Str, mark: Str) -> F64 {
+  (arrows, marks) = (tab.bounding_boxes(css(arrow)), tab.bounding_boxes(css(mark)))
+  gaps = arrows.flat_map(a => marks.map(b => gap(a, b)))
+  pixels = gaps.min() else panic("there's nothing to measure")
+  pixels * layout.width / tab.bounding_box(css("#valley")).width
 }
 
 fn gap(a: BoundingBox, b: BoundingBox) -> F64 {
@@ -91,7 +94,8 @@ test "further arrows go over the chain and under the letters, and keep clear of 
   choose_turn(tab, each(11, 13))
   expect tab.count(css(".trail ~ .further")) == 5
   expect tab.count(css(".scenery:has(.further) ~ .field")) == 59
-  expect clearance(tab, ".letter") > 30.0 and 18.0 < clearance(tab, ".step circle") < 30.0
+  expect clearance(tab, ".further", ".letter") > 30.0
+    and 18.0 < clearance(tab, ".further", ".step circle") < 30.0
 }
 
 // Valley 38's route crosses an edge twice in the same direction, and valley 41's comes back over
@@ -106,5 +110,35 @@ test "a further arrow stands beside the forecast's on an edge that they share" {
   }))
 
   choose_turn(tab, turn)
-  expect 12.0 < clearance(tab, ".arrow") < 20.0
+  expect 12.0 < clearance(tab, ".further", ".arrow") < 20.0
+}
+
+// A number is 12 from its middle to its rim, and an arrow is 11 from its middle to its tip.
+fn expect_four_plain_arrows(tab: BrowserTab) {
+  expect tab.count(css(".trail ~ .arrow")) == 4
+  if tab.count(css(".step")) > 0 { expect clearance(tab, ".arrow", ".step circle") > 23.0 }
+}
+
+test "TEETH hides none of the arrows, as it's spelled or when it's looked back at" {
+  set_time_limit(120s)
+  tab = first_game()
+  tab.resize(each(1280, 390), 800)
+  click_fields(tab, teeth)
+  expect path(tab, "arrow") == [14, 13, 20, 28, 37]
+  expect_four_plain_arrows(tab)
+  tab.click("Claim")
+  wait(2s)
+  choose_turn(tab, 1)
+  expect tab.texts(css(".step")) == ["1", "2", "3", "4", "5"]
+  expect_four_plain_arrows(tab)
+}
+
+test "nor do the number 2 of PUCE, CUMIN, SELF or the hint FIRES, in the won game" {
+  set_time_limit(120s)
+  tab = won_game()
+  for turn in [3, 7, 10, 9] {
+    choose_turn(tab, turn)
+    if turn == 9 { tab.click("Show the hint") }
+    expect_four_plain_arrows(tab)
+  }
 }
