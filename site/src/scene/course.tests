@@ -1,7 +1,9 @@
 import json
 import test_tabs { BoundingBox, BrowserTab, css, wait }
 import ../helpers { choose_turn, click_fields, first_game, seventh_turn, teeth, won_game }
+import ../rules/game { Game }
 import ../rules/record { Record }
+import ../rules/rival { Rival }
 
 with test_tabs
 
@@ -140,5 +142,27 @@ test "nor do the number 2 of PUCE, CUMIN, SELF or the hint FIRES, in the won gam
     choose_turn(tab, turn)
     if turn == 9 { tab.click("Show the hint") }
     expect_four_plain_arrows(tab)
+  }
+}
+
+// Both families play as Silas would, so their words follow the route. These two routes loop.
+test "on every turn, no scenery is over an arrow, and the marks keep out of each other's way" {
+  set_time_limit(5m)
+  valley_number = each(38, 41)
+  var game = Game(valley_number)
+  for _ in 0..22 { game.play(Rival.silas.choose(game.outlook())) }
+  tab = first_game()
+  tab.store(:unsent, "shadow-tax", json.encode(Record {
+    valley_number,
+    moves: game.turns.map(turn => turn.fields),
+  }))
+
+  for turn in 1..=19 {
+    choose_turn(tab, turn)
+    expect clearance(tab, ".arrow", ".step circle") > 23.0
+    expect clearance(tab, ".arrow", ".letter") > 27.0 and clearance(tab, ".arrow", ".due") > 11.0
+    expect clearance(tab, ".further", ".step circle") > 18.0
+    expect clearance(tab, ".further", ".arrow") > 15.0
+    expect tab.count(css(".arrow ~ :not(.arrow)")) == 0
   }
 }
