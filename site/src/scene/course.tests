@@ -2,7 +2,7 @@ import json
 import test_tabs { BoundingBox, BrowserTab, css, wait }
 import ../helpers { choose_turn, click_fields, first_game, seventh_turn, teeth, won_game }
 import ../rules/game { Game }
-import ../rules/record { Record }
+import ../rules/record { Record, ValleyNumber }
 import ../rules/rival { Rival }
 
 with test_tabs
@@ -164,5 +164,19 @@ test "on every turn, no scenery is over an arrow, and the marks keep out of each
     expect clearance(tab, ".further", ".step circle") > 18.0
     expect clearance(tab, ".further", ".arrow") > 15.0
     expect tab.count(css(".arrow ~ :not(.arrow)")) == 0
+  }
+}
+
+test "no number stands by an edge that the forecast crosses" (valley_number: ValleyNumber) {
+  var game = Game(valley_number)
+  while not game.is_over() {
+    forecast = game.outlook().forecast
+    for at in 1..forecast.size {
+      (from, to) = (forecast[at - 1], forecast[at])
+      expect valley.step(from, number_side(from, forecast)) != to
+      expect valley.step(to, number_side(to, forecast)) != from
+    }
+
+    game.play([])
   }
 }

@@ -1,5 +1,6 @@
 // Marks on the fields of an earlier turn's word.
 import ../rules/valley { Plot }
+import ./course
 import ./layout
 
 // A ring around each field that the word took from the other family.
@@ -13,11 +14,12 @@ pub view Seized(fields: [Plot]) {
 }
 
 // Each field's place in the word, since a trail doesn't show which end it began at.
-pub view Steps(fields: [Plot]) {
+pub view Steps(fields: [Plot], forecast: [Plot]) {
   for i, field in fields key i {
+    x = 21 * course.number_side(field, forecast).columns
     <g class="step" transform={layout.center(field).translation()}>
-      <circle cx="-21" cy="-19" r="11"/>
-      <text x="-21" y="-13">"{i + 1}"</text>
+      <circle cx={x} cy="-19" r="11"/>
+      <text x={x} y="-13">"{i + 1}"</text>
     </g>
   }
 }

@@ -6,7 +6,7 @@ import ../state/draft
 import ../state/looking_back
 import ../state/session
 import ./backdrop { Backdrop }
-import ./course { Course, FurtherCourse }
+import ./course { ComingShadow, Course, FurtherCourse }
 import ./dragging
 import ./field { Field }
 import ./ground { Ground }
@@ -39,7 +39,9 @@ pub view Scene() {
       }
       <Kingdom over={outlook.forecast.first()}/>
       if looking_back.choice is some(choice) { <Seized fields={choice.seized}/> }
-      <Course forecast={outlook.forecast} outlined={forecast.outlined}/>
+      if outlook.forecast.get(forecast.outlined) is some(kingdom) {
+        <ComingShadow kingdom={kingdom}/>
+      }
       <Trail
         fields={chosen}
         family={outlook.mover}
@@ -47,8 +49,9 @@ pub view Scene() {
       />
       if looking_back.past is some(past) {
         <FurtherCourse forecast={outlook.forecast} further={past.further} chain={chosen}/>
-        <Steps fields={chosen}/>
+        <Steps fields={chosen} forecast={outlook.forecast}/>
       }
+      <Course forecast={outlook.forecast}/>
     </g>
     for field in plots.filter(is_field) {
       <Field field={field} outlook={outlook} is_chosen={chosen.has(field)}/>
