@@ -135,3 +135,25 @@ test "on a phone, the ledger never scrolls the valley or the buttons out of view
   tab.click("Back to the game")
   expect is_on_screen(tab, css("#valley"), height) and is_on_screen(tab, "See the result", height)
 }
+
+test "the shown row stays in sight when a tablet is turned, and the valley when it's turned back" {
+  set_time_limit(120s)
+  tab = won_game()
+  tab.resize(820, 1180)
+  choose_turn(tab, 3)
+  tab.resize(1180, 820)
+  expect is_in_sight(tab, 3)
+  tab.resize(820, 1180)
+  for target in [css("#valley"), "Earlier", "Later", "Back to the game"] {
+    expect is_on_screen(tab, target, 1180)
+  }
+}
+
+test "the shown row stays in sight when a laptop's window is made shorter" {
+  set_time_limit(120s)
+  tab = won_game()
+  tab.resize(1366, 950)
+  choose_turn(tab, 3)
+  tab.resize(1366, 640)
+  expect is_in_sight(tab, 3)
+}
