@@ -157,3 +157,22 @@ test "the shown row stays in sight when a laptop's window is made shorter" {
   tab.resize(1366, 640)
   expect is_in_sight(tab, 3)
 }
+
+// The first four are wide windows, down to the least that README.md promises.
+const windows = [
+  (1920, 1080), (1180, 820), (1280, 576), (609, 576), (820, 1180), (390, 800), (844, 390),
+]
+
+test "from a window of any size to any wide one, the shown row ends up in sight" {
+  set_time_limit(5m)
+  turn = each(1, 13, 24)
+  tab = won_game()
+  choose_turn(tab, turn)
+  for before in windows {
+    for after in windows[..4] {
+      tab.resize(before.0, before.1)
+      tab.resize(after.0, after.1)
+      expect is_in_sight(tab, turn) and is_on_screen(tab, "Earlier", after.1)
+    }
+  }
+}
