@@ -37,8 +37,12 @@ pub view Ledger() {
     // The hint's sentence can shrink the ledger, and the rival's move pushes its rows down.
     restart on looking_back.turns_done, looking_back.shows_hint, @entries.size
 
-    if Window.matches_media(laptop) {
-      Window.scroll_into_view("turn-{looking_back.turns_done + 1}")
+    loop {
+      if Window.matches_media(laptop) {
+        Window.scroll_into_view("turn-{looking_back.turns_done + 1}")
+      }
+
+      await Window.wait_for(["resize"])
     }
   }
 
