@@ -1,5 +1,5 @@
 import json
-import test_tabs { BrowserTab, becomes_true, css, wait }
+import test_tabs { BrowserTab, becomes_true, css, role, wait }
 import ../helpers {
   choose_turn, click_fields, finished_game, first_game, purses, seventh_turn, teeth, type_word,
   word,
@@ -189,4 +189,13 @@ test "on a small screen, the warning is in sight wherever a game can be started 
     expect warning.y >= frame.y and warning.y + warning.height <= frame.y + frame.height
     expect not warning.overlaps(tab.bounding_box(control))
   }
+}
+
+test "after the won game the focus is on Silas, so Space keeps him and the down arrow picks Granny" {
+  tab = new_game_after(24, false)
+  expect tab.is_focused(role(:radio, "Silas"))
+  tab.press("space")
+  expect tab.is_checked(role(:radio, "Silas"))
+  tab.press("down")
+  expect tab.is_checked(role(:radio, "Granny")) and tab.is_focused(role(:radio, "Granny"))
 }
