@@ -199,3 +199,13 @@ test "after the won game the focus is on Silas, so Space keeps him and the down 
   tab.press("down")
   expect tab.is_checked(role(:radio, "Granny")) and tab.is_focused(role(:radio, "Granny"))
 }
+
+test "New game opens with the focus on the chosen rival, whoever that is and however it's opened" {
+  set_time_limit(120s)
+  rival = Rival.all[each(0..4)]
+  (turns, opener) = each((0, "New game"), (24, "Play again"))
+  tab = first_game()
+  tab.store(:unsent, "shadow-tax", json.encode(Record { rival, moves: List.filled(turns, []) }))
+  tab.press_in(opener, "enter")
+  expect tab.is_checked(role(:radio, rival.title)) and tab.is_focused(role(:radio, rival.title))
+}
