@@ -38,6 +38,7 @@ pub view NewGame() {
               name="rival"
               aria-label={rival.title}
               checked={@chosen == rival}
+              autofocus={@chosen == rival}
               on.change={@chosen = rival}
             />
             <Portrait rival={rival}/>
