@@ -1,8 +1,10 @@
 import test_tabs { css, wait }
 import ./helpers {
-  advice, click_fields, field, fields_with, first_game, purses, seventh_turn, teeth, wait_for_turn,
-  word,
+  advice, click_fields, field, fields_with, first_game, in_game, purses, seventh_turn, teeth,
+  wait_for_turn, word,
 }
+import ./rules/record { Record }
+import ./rules/valley { Plot }
 
 with test_tabs
 
@@ -45,7 +47,7 @@ test "just the taxed fields get new letters" {
 }
 
 test "a word that can't be claimed says why, and costs no turn" {
-  (plots, reason): (List<Int>, Text) = each(
+  (plots, reason): (List<Plot>, Text) = each(
     ([28, 19], "Keep going. A word needs at least three letters."),
     ([28, 29, 21], "TLF isn’t in the word list."),
     ([14, 15, 9], "HAT is a word, but it doesn’t touch your land."),
@@ -69,8 +71,7 @@ test "the player can't spell, pass or take a hint during the rival's turn" {
 }
 
 test "a rival that has no word passes, and the game goes on" {
-  tab = first_game()
-  tab.store(:unsent, "shadow-tax", `{"valley_number":4573}`)
+  tab = in_game(Record { valley_number: 4573 })
   tab.click("Pass")
   wait_for_turn(tab, 3)
   expect advice(tab) == "Pip passed. Your turn."
@@ -118,15 +119,13 @@ test "there are three hints, and seeing one again is free" {
 }
 
 test "the hint is IRONS, though AILERONS is worth more, since that isn't an everyday word" {
-  tab = first_game()
-  tab.store(:unsent, "shadow-tax", `{"valley_number":2}`)
+  tab = in_game(Record { valley_number: 2 })
   tab.click("Hint (3)")
   expect word(tab) == "IRONS"
 }
 
 test "the hint is a rare word in a valley that opens with no everyday one" {
-  tab = first_game()
-  tab.store(:unsent, "shadow-tax", `{"valley_number":3460}`)
+  tab = in_game(Record { valley_number: 3460 })
   tab.click("Hint (3)")
   expect word(tab) == "GENS" and tab.is_visible("Hint (2)")
   tab.click("Claim")
@@ -134,8 +133,7 @@ test "the hint is a rare word in a valley that opens with no everyday one" {
 }
 
 test "with no word to claim, the hint is free and says to pass" {
-  tab = first_game()
-  tab.store(:unsent, "shadow-tax", `{"valley_number":23292}`)
+  tab = in_game(Record { valley_number: 23292 })
   tab.click("Hint (3)")
   expect tab.is_visible("There’s no word to suggest, so you may have to pass.")
   expect word(tab) == "" and tab.is_visible("Hint (3)")

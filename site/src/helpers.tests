@@ -10,12 +10,18 @@
 //       43  44  45  46  47  48  49             E F C T E P U
 //         50  51  52  53  54  55                A N A G N S
 //           56  57  58  59  60                   E H W E W
+import json
 import test_tabs { BrowserTab, becomes_true, css, open_tab }
+import ./rules/game { Game }
+import ./rules/record { Record, ValleyNumber }
+import ./rules/valley { Plot }
 
-pub const teeth = [28, 19, 20, 13, 14]
+// A good first word there, and Pip's answer to it.
+pub const teeth: List<Plot> = [28, 19, 20, 13, 14]
+pub const muse: List<Plot> = [4, 10, 16, 17]
 
-// A whole game against Silas, as the first release saved it. The player won by 84 to 58.
-pub const finished_game = """
+// The won game, as the first release saved it. The player beat Silas by 84 to 58.
+pub const won_save = """
   \{"valley_number":99999,"rival":"silas","hinted_turns":[0,22],"moves":[
   [5,11,19,20,12,6],[16,24,32,23],[44,37,36,28],[31,39,38],[38,45,51,57,52,53,59],[52,53,47],
   [30,39,46,53,47],[41,49,55,60,59],[],[55,49,48,54],[38,30,31,32,23,16],[15,23,16],
@@ -24,25 +30,55 @@ pub const finished_game = """
   [53,52,51,56]]}
   """
 
+pub fn won_record() -> Record { json.decode<Record>(won_save) }
+
+pub fn only_passes(turns: Size, valley_number: ValleyNumber = 16) -> Record {
+  Record { valley_number, moves: List.filled(turns, []) }
+}
+
+pub fn moves_of(game: Game) -> List<List<Plot>> { game.turns.map(turn => turn.fields) }
+
+// The page hears of this as it would of another tab's save, unless `is_heard` is false.
+pub fn save_text(tab: BrowserTab, text: Str, is_heard: Bool = true) {
+  tab.store(:unsent, "shadow-tax", text, is_heard: is_heard)
+}
+
+pub fn save_record(tab: BrowserTab, record: Record, is_heard: Bool = true) {
+  save_text(tab, json.encode(record), is_heard: is_heard)
+}
+
+pub fn saved_text(tab: BrowserTab) -> Text? { tab.stored(:unsent, "shadow-tax") }
+
+pub fn saved_record(tab: BrowserTab) -> Record { json.decode<Record>(saved_text(tab) else "\{}") }
+
 pub fn first_game() -> BrowserTab {
   tab = open_tab("/")
   tab.click("To the fields")
   tab
 }
 
-// The player has claimed TEETH and passed twice, and Pip has claimed MUSE, KNEE and NEST. The
-// kingdom is over plot 30, and goes on to 21, 13, 7 and 8.
-pub fn seventh_turn() -> BrowserTab {
+pub fn in_game(record: Record) -> BrowserTab {
   tab = first_game()
-  moves = "[[28,19,20,13,14],[4,10,16,17],[],[6,1,2,3],[],[41,40,39,46]]"
-  tab.store(:unsent, "shadow-tax", `{"moves":` + moves + "}")
+  save_record(tab, record)
   tab
 }
 
-// The finished game, with its harvest put away.
-pub fn won_game() -> BrowserTab {
+// The player has claimed TEETH and passed twice, and Pip has claimed MUSE, KNEE and NEST. The
+// kingdom is over plot 30, and goes on to 21, 13, 7 and 8.
+pub fn seventh_turn() -> BrowserTab {
+  in_game(Record { moves: [teeth, muse, [], [6, 1, 2, 3], [], [41, 40, 39, 46]] })
+}
+
+// The won game, with its harvest announced.
+pub fn won_harvest() -> BrowserTab {
   tab = first_game()
-  tab.store(:unsent, "shadow-tax", finished_game)
+  save_text(tab, won_save)
+  tab
+}
+
+// The won game, with its harvest put away.
+pub fn won_game() -> BrowserTab {
+  tab = won_harvest()
   tab.click("See the fields")
   tab
 }
@@ -51,7 +87,7 @@ pub fn choose_turn(tab: BrowserTab, number: Int) { tab.click(css("#turn-{number}
 
 pub fn field(plot: Int) -> Text { css("#field-{plot}") }
 
-pub fn click_fields(tab: BrowserTab, plots: [Int]) {
+pub fn click_fields(tab: BrowserTab, plots: [Plot]) {
   for plot in plots { tab.click(field(plot)) }
 }
 

@@ -1,6 +1,8 @@
-import json
 import test_tabs { BrowserTab, css, wait }
-import ../helpers { finished_game, first_game, purses, type_word, word }
+import ../helpers {
+  first_game, in_game, moves_of, only_passes, purses, save_record, type_word, won_harvest,
+  won_record, word,
+}
 import ../rules/game { Coins, Game }
 import ../rules/record { Record, ValleyNumber }
 import ../rules/rival { Rival, hint }
@@ -41,20 +43,10 @@ test "a whole game on the page ends as the same game does under the rules alone"
   expect purses(tab) == ["0", "0"]
 }
 
-fn after_only_passes(valley_number: ValleyNumber) -> BrowserTab {
-  tab = first_game()
-  tab.store(:unsent, "shadow-tax", json.encode(Record {
-    valley_number,
-    moves: List.filled(24, []),
-  }))
-
-  tab
-}
-
 // The shadow crosses one of the player's first fields on turn 4. It crosses two, one and two of the
 // rival's on turns 14 to 16.
 test "a loss is announced and charted, and earns no badge" {
-  tab = after_only_passes(16)
+  tab = in_game(only_passes(24))
   expect tab.texts(css("#verdict")) == ["Pip wins, 5 to 1."]
   expect tab.texts(css(".total")) == ["You 1", "Pip 5"]
   yours = tab.attribute(css(".player .growth"), "d") else ""
@@ -66,21 +58,20 @@ test "a loss is announced and charted, and earns no badge" {
 }
 
 test "equal purses are announced as a tie, until another tab starts a new game" {
-  tab = after_only_passes(2)
+  tab = in_game(only_passes(24, valley_number: 2))
   expect tab.texts(css("#verdict")) == ["It’s a tie, at 3 each."]
-  tab.store(:unsent, "shadow-tax", json.encode(Record {}))
+  save_record(tab, Record {})
   expect tab.count(css("#verdict")) == 0
 }
 
 test "a tie earns no badge" {
-  tab = after_only_passes(2)
+  tab = in_game(only_passes(24, valley_number: 2))
   tab.click("Play again")
   expect tab.count(css(".rivals label")) == 4 and tab.count(css(".badge")) == 0
 }
 
 test "a win earns the badge of the rival who lost, and the next game has all its hints" {
-  tab = first_game()
-  tab.store(:unsent, "shadow-tax", finished_game)
+  tab = won_harvest()
   tab.click("Play again")
   expect tab.texts(css(".rivals label:has(.badge) b")) == ["Silas"]
   tab.click("Start")
@@ -88,8 +79,7 @@ test "a win earns the badge of the rival who lost, and the next game has all its
 }
 
 test "the harvest names the biggest miss, and Look back opens its turn" {
-  tab = first_game()
-  tab.store(:unsent, "shadow-tax", finished_game)
+  tab = won_harvest()
   expect tab.is_visible("Your biggest miss was FIRES, on turn 9, by 19.")
   tab.click("Look back")
   expect tab.count(css("#verdict")) == 0 and tab.is_focused(css("#look-back-title"))
@@ -105,20 +95,14 @@ test "a player who played every hint's word missed nothing, and Look back opens 
     game.play([])
   }
 
-  tab = first_game()
-  tab.store(:unsent, "shadow-tax", json.encode(Record {
-    moves: game.turns.map(turn => turn.fields),
-  }))
-
+  tab = in_game(Record { moves: moves_of(game) })
   expect tab.is_visible("You missed nothing. No hint would have beaten your word.")
   tab.click("Look back")
   expect tab.is_visible("Looking back at turn 1")
 }
 
 test "a second try's harvest says if the first was a tie" {
-  tab = first_game()
-  second = Record { moves: List.filled(24, []), first_try: Coins { player: 3, rival: 3 } }
-  tab.store(:unsent, "shadow-tax", json.encode(second))
+  tab = in_game(Record { ..only_passes(24), first_try: Coins { player: 3, rival: 3 } })
   expect tab.is_visible("Pip wins, 5 to 1.")
     and tab.is_visible("The first try was a tie, at 3 each.")
 }
@@ -128,12 +112,7 @@ test "a second try's verdict and buttons fit on a phone together" {
   (width, height) = each((360, 640), (667, 375), (844, 390))
   tab = first_game()
   tab.resize(width, height)
-  second = Record {
-    ..json.decode<Record>(finished_game),
-    first_try: Coins { player: 1, rival: 94 },
-  }
-
-  tab.store(:unsent, "shadow-tax", json.encode(second))
+  save_record(tab, Record { ..won_record(), first_try: Coins { player: 1, rival: 94 } })
   frame = tab.bounding_box(css("dialog"))
   expect frame.y >= 0.0 and frame.y + frame.height <= F64(height)
   for target in [css("#verdict"), "Look back", "Play again"] {

@@ -1,8 +1,7 @@
-import json
 import test_tabs { BrowserTab, becomes_true, css, role, wait }
 import ../helpers {
-  choose_turn, click_fields, finished_game, first_game, purses, seventh_turn, teeth, type_word,
-  word,
+  choose_turn, click_fields, first_game, in_game, only_passes, purses, save_record, save_text,
+  saved_record, saved_text, seventh_turn, teeth, type_word, won_harvest, won_record, won_save, word,
 }
 import ../rules/game { Game }
 import ../rules/record { Record }
@@ -38,7 +37,7 @@ test "a bad valley number, or Cancel, leaves the game alone" {
 
 test "a tab that hasn't heard of a game warns of it before Start ends it" {
   tab = first_game()
-  tab.store(:unsent, "shadow-tax", `{"moves":[[28,19,20,13,14],[]]}`, is_heard: false)
+  save_record(tab, Record { moves: [teeth, []] }, is_heard: false)
   start(tab, "Maud", "7")
   expect purses(tab) == ["5", "0"]
   expect tab.is_visible("Starting will end the game that you’re playing.")
@@ -50,7 +49,7 @@ test "a tab that hasn't heard of a game warns of it before Start ends it" {
 test "a game can be started when the last can't be read, or nothing can be saved" {
   tab = seventh_turn()
   if each(true, false) {
-    tab.store(:unsent, "shadow-tax", "junk")
+    save_text(tab, "junk")
   } else {
     tab.set_storage_full(true)
     tab.click("Pass")
@@ -124,10 +123,9 @@ const harvest_warning =
   "Starting will replace the finished game, and you won't be able to look back at it."
 
 test "Enter at the harvest opens New game with a warning, and goes no further" {
-  tab = first_game()
-  tab.store(:unsent, "shadow-tax", finished_game)
+  tab = won_harvest()
   for _ in 0..3 { tab.press("enter") }
-  expect tab.stored(:unsent, "shadow-tax") == finished_game
+  expect saved_text(tab) == won_save
   expect tab.is_visible("Who farms next door?") and tab.is_visible(harvest_warning)
   tab.click("Cancel")
   choose_turn(tab, 9)
@@ -140,18 +138,12 @@ test "Enter at the harvest opens New game with a warning, and goes no further" {
   expect tab.texts(css(".purse .name")) == ["You", "Silas"]
 }
 
-fn saved_moves(tab: BrowserTab) -> Size {
-  json.decode<Record>(tab.stored(:unsent, "shadow-tax") else "\{}").moves.size
-}
-
 // Opens New game when the won game has this many moves. If `is_fresh`, the last of them has only
 // just been made, and its coins have yet to fall.
 fn new_game_after(moves: Size, is_fresh: Bool) -> BrowserTab {
-  tab = first_game()
-  earlier = json.decode<Record>(finished_game).before_turn(if is_fresh { moves - 1 } else { moves })
-  tab.store(:unsent, "shadow-tax", json.encode(earlier))
+  tab = in_game(won_record().before_turn(if is_fresh { moves - 1 } else { moves }))
   if is_fresh and moves % 2 == 1 { tab.click("Pass") }
-  expect becomes_true(5s, () => saved_moves(tab) == moves)
+  expect becomes_true(5s, () => saved_record(tab).moves.size == moves)
   tab.click(if tab.is_visible("Play again") { "Play again" } else { "New game" })
   tab
 }
@@ -175,7 +167,7 @@ test "a key starts a game only from Start or the valley number, and New game ope
   (is_on_start, is_on_number) = (tab.is_focused("Start"), tab.is_focused(css("input[inputmode]")))
   expect tabs > 0 or not (is_on_start or is_on_number)
   tab.press(key)
-  expect (saved_moves(tab) == 0) == (is_on_start or (is_on_number and key != "space"))
+  expect saved_record(tab).moves.is_empty() == (is_on_start or (is_on_number and key != "space"))
 }
 
 test "on a small screen, the warning is in sight wherever a game can be started from" {
@@ -204,8 +196,7 @@ test "New game opens with the focus on the chosen rival, whoever that is and how
   set_time_limit(120s)
   rival = Rival.all[each(0..4)]
   (turns, opener) = each((0, "New game"), (24, "Play again"))
-  tab = first_game()
-  tab.store(:unsent, "shadow-tax", json.encode(Record { rival, moves: List.filled(turns, []) }))
+  tab = in_game(Record { ..only_passes(turns), rival })
   tab.press_in(opener, "enter")
   expect tab.is_checked(role(:radio, rival.title)) and tab.is_focused(role(:radio, rival.title))
 }

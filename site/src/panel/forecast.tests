@@ -1,7 +1,8 @@
-import json
 import test_tabs { BrowserTab, css }
-import ../helpers { choose_turn, click_fields, first_game, seventh_turn, teeth, wait_for_turn }
-import ../rules/record { Record }
+import ../helpers {
+  choose_turn, click_fields, first_game, in_game, only_passes, save_record, seventh_turn, teeth,
+  wait_for_turn,
+}
 
 with test_tabs
 
@@ -38,13 +39,8 @@ test "next turn's shadow is outlined, unless the pointer is on another turn" {
   expect transform(tab, ".coming") == "translate(246 440)"
 }
 
-fn after_passes(tab: BrowserTab, turns: Int) {
-  tab.store(:unsent, "shadow-tax", json.encode(Record { moves: List.filled(turns, []) }))
-}
-
 test "next turn's shadow is outlined again when the forecast shrinks from under the pointer" {
-  tab = first_game()
-  after_passes(tab, 19)
+  tab = in_game(only_passes(19))
   tab.hover(css(".day:nth-child(5)"))
   wait_for_turn(tab, 21)
   expect tab.texts(css(".outlined .when")) == ["+1"] and tab.count(css(".coming")) == 1
@@ -55,10 +51,10 @@ test "whichever map was being looked at as a game ended, the next outlines next 
   tab = first_game()
   day = css(".day:nth-child({each(1..=5)})")
   if each(true, false) { tab.hover(day) } else { tab.focus(day) }
-  after_passes(tab, 24)
+  save_record(tab, only_passes(24))
   tab.press("escape")
   tab.hover(css("h1"))
-  after_passes(tab, 0)
+  save_record(tab, only_passes(0))
   expect tab.texts(css(".outlined .when")) == ["+1"]
   expect transform(tab, ".coming") == "translate(284 380)"
 }

@@ -1,9 +1,7 @@
-import json
 import test_tabs { BoundingBox, BrowserTab, css, open_tab, wait }
 import ../helpers {
-  choose_turn, finished_game, first_game, purses, seventh_turn, wait_for_turn, won_game,
+  choose_turn, first_game, purses, save_record, seventh_turn, wait_for_turn, won_game, won_record,
 }
-import ../rules/record { Record }
 
 with test_tabs
 
@@ -37,14 +35,10 @@ fn is_in_sight(tab: BrowserTab, number: Int) -> Bool {
   row.y >= top - 1.0 and frames.all(frame => bottom(row) <= bottom(frame) + 1.0)
 }
 
-fn won_game_after(turns: Size) -> Text {
-  json.encode(json.decode<Record>(finished_game).before_turn(turns))
-}
-
 fn laptop_after(turns: Size) -> BrowserTab {
   tab = first_game()
   tab.resize(1280, 720)
-  tab.store(:unsent, "shadow-tax", won_game_after(turns))
+  save_record(tab, won_record().before_turn(turns))
   tab
 }
 

@@ -1,7 +1,8 @@
-import json
 import test_tabs { BrowserTab, css, wait }
-import ../helpers { choose_turn, fields_with, finished_game, first_game, seventh_turn, won_game }
-import ../rules/record { Record }
+import ../helpers {
+  choose_turn, fields_with, in_game, only_passes, saved_text, seventh_turn, won_game, won_record,
+  won_save,
+}
 
 with test_tabs
 
@@ -37,12 +38,11 @@ test "the hint's chain can take the place of the player's, and that spends no hi
   expect chain(tab) == [48, 49, 54, 55]
   tab.click("Later")
   expect chain(tab) == [16, 23, 30, 31, 32, 38]
-  expect tab.stored(:unsent, "shadow-tax") == finished_game
+  expect saved_text(tab) == won_save
 }
 
 test "no hint is named until the last turn's coins have fallen" {
-  tab = first_game()
-  tab.store(:unsent, "shadow-tax", json.encode(json.decode<Record>(finished_game).before_turn(23)))
+  tab = in_game(won_record().before_turn(23))
   choose_turn(tab, 1)
   always(
     () => tab.is_visible("Show the hint") == (tab.count(css(".ledger b")) == 24),
@@ -52,9 +52,7 @@ test "no hint is named until the last turn's coins have fallen" {
 }
 
 test "a turn that had no word to hint at can still be tried again" {
-  tab = first_game()
-  passes = Record { valley_number: 23292, moves: List.filled(24, []) }
-  tab.store(:unsent, "shadow-tax", json.encode(passes))
+  tab = in_game(only_passes(24, valley_number: 23292))
   tab.click("See the fields")
   choose_turn(tab, 1)
   expect missed(tab) == [] and not tab.is_visible("Show the hint")

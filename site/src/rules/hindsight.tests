@@ -1,18 +1,15 @@
-import json
-import ../helpers { finished_game }
+import ../helpers { moves_of, muse, only_passes, teeth, won_record }
 import ./game { Game }
 import ./land { Family, Land, is_field }
 import ./record { ValleyNumber }
 import ./rival { Rival }
-
-fn won_game() -> Record { json.decode<Record>(finished_game) }
 
 fn past(record: Record, turn: Size) -> PastTurn {
   look_back(record, turn) else panic("that turn hasn't been played")
 }
 
 test "a turn has the letters and owners that it had before its word, and only once it's played" {
-  record = Record { moves: [[28, 19, 20, 13, 14], [4, 10, 16, 17]] }
+  record = Record { moves: [teeth, muse] }
   first = past(record, 0)
   expect record.replay().land.spell([13, 14]) == "um" and first.outlook.land.spell([13, 14]) == "th"
   expect first.outlook.land.owners[13] is none and first.outlook.land.owners[14] is none
@@ -23,13 +20,13 @@ test "a turn has the letters and owners that it had before its word, and only on
 }
 
 test "a word's seized fields are those that the other family held" {
-  toss = past(won_game(), 19)
+  toss = past(won_record(), 19)
   fields: List<Plot> = [45, 37, 38, 39]
   expect toss.played
     == Choice { fields, word: "toss", worth: Worth { gained: 9, taken: 9 }, seized: fields }
   expect toss.purses == Coins { player: 63, rival: 44 }
     and toss.tax == Coins { player: 4, rival: 3 }
-  expect past(won_game(), 23).outlook.forecast.size == 1
+  expect past(won_record(), 23).outlook.forecast.size == 1
 }
 
 test "there's no looking back at a saved move that's illegal, or at those after it" {
@@ -63,7 +60,7 @@ fn play_out(valley_number: ValleyNumber, passes: [u8]) -> (Record, List<Game>) {
     game.play(if is_pass { [] } else { Rival.maud.choose(game.outlook()) })
   }
 
-  (Record { valley_number, moves: game.turns.map(turn => turn.fields) }, history)
+  (Record { valley_number, moves: moves_of(game) }, history)
 }
 
 test "every turn looks as it did when it was played" (valley_number: ValleyNumber, passes: [u8]) {
@@ -88,12 +85,12 @@ test "the route goes on for five turns after a past forecast, or until the harve
     (19, [], 0),
     (23, [], 0),
   )
-  shown = past(won_game(), turn)
+  shown = past(won_record(), turn)
   expect shown.further == further and shown.due_further(shown.played.fields) == due
 }
 
 test "during a game, it stops where the present forecast does" {
-  record = won_game().before_turn(12)
+  record = won_record().before_turn(12)
   expect record.replay().outlook().forecast == [32, 24, 16, 9, 8]
   expect past(record, 7).further == [32, 24, 16, 9, 8] and past(record, 8).further == [24, 16, 9, 8]
   expect past(record, 11).further == [8]
@@ -135,21 +132,21 @@ test "after the harvest, the player's turns have a hint, and a miss if it would 
     seized: [32, 41, 49, 55],
   }
 
-  (first, third, ninth) = (past(won_game(), 0), past(won_game(), 2), past(won_game(), 8))
-  expect ninth.hint == fires and ninth.miss() == 19 and biggest_miss(won_game()) == ninth
+  (first, third, ninth) = (past(won_record(), 0), past(won_record(), 2), past(won_record(), 8))
+  expect ninth.hint == fires and ninth.miss() == 19 and biggest_miss(won_record()) == ninth
   expect first.hint?.word == "regained" and first.miss() == 1
   expect third.hint?.word == "argue" and third.hint?.swing() == 8
   expect third.played.swing() == 10 and third.miss() == 0
-  expect past(won_game(), 19).hint is none
+  expect past(won_record(), 19).hint is none
 }
 
 test "there's no hint or miss until the harvest" {
-  record = won_game().before_turn(23)
+  record = won_record().before_turn(23)
   expect past(record, each(0..23)).hint is none and biggest_miss(record) is none
 }
 
 test "a turn with no word to claim has no hint" {
-  expect past(Record { valley_number: 23292, moves: List.filled(24, []) }, 0).hint is none
+  expect past(only_passes(24, valley_number: 23292), 0).hint is none
 }
 
 // The turn and the size of each miss, worked out from the games as they were played.

@@ -1,9 +1,6 @@
 import fnv
-import ../helpers { finished_game }
+import ../helpers { only_passes, teeth, won_record }
 import ./land { is_field }
-
-// helpers.tests has a map of the first valley.
-const teeth: List<Plot> = [28, 19, 20, 13, 14]
 
 test "a move is saved after the earlier ones, and the rest of the record is kept" {
   var record = Record { rival: :maud, moves: [[], []], hinted_turns: [0] }
@@ -18,17 +15,15 @@ test "a move takes the place of a saved one that's illegal, and of those after i
   expect record.moves == [[], [], teeth]
 }
 
-fn won_game() -> Record { json.decode<Record>(finished_game) }
-
 fn make_moves(edit record: Record, moves: [List<Plot>]) {
   for fields in moves { expect record.add_move(fields, copy record) }
 }
 
 test "trying again drops the later turns and their hints, and remembers the first try" {
   (turn, hints_left): (Size, Int) = each((0, 3), (2, 2), (8, 2), (22, 2))
-  var record = won_game()
-  expect record.try_again(turn, won_game())
-  expect record.moves == won_game().moves[..turn] and record.hints_left() == hints_left
+  var record = won_record()
+  expect record.try_again(turn, won_record())
+  expect record.moves == won_record().moves[..turn] and record.hints_left() == hints_left
   expect record.valley_number == 99999 and record.rival == :silas
   expect record.first_try == Coins { player: 84, rival: 58 }
   expect json.decode<Record>(json.encode(record)) == record
@@ -36,25 +31,25 @@ test "trying again drops the later turns and their hints, and remembers the firs
 
 test "trying again is refused before the harvest, on the rival's turn, or after another's change" {
   (saved, turn, seen): (Record, Size, Record) = each(
-    (won_game().before_turn(23), 8, won_game().before_turn(23)),
-    (won_game(), 9, won_game()),
-    (won_game(), 24, won_game()),
-    (Record { moves: List.filled(24, []) }, 8, won_game()),
+    (won_record().before_turn(23), 8, won_record().before_turn(23)),
+    (won_record(), 9, won_record()),
+    (won_record(), 24, won_record()),
+    (only_passes(24), 8, won_record()),
   )
   var record = copy saved
   expect not record.try_again(turn, seen) and record == saved
 }
 
 test "the same moves win a second try as they did the first, but only the first earns a badge" {
-  var record = won_game()
+  var record = won_record()
   expect record.first_try is none and record.badge() == Rival.silas
-  expect record.try_again(8, won_game())
-  make_moves(edit record, won_game().moves[8..])
-  expect record.replay().turns == won_game().replay().turns and record.badge() is none
+  expect record.try_again(8, won_record())
+  make_moves(edit record, won_record().moves[8..])
+  expect record.replay().turns == won_record().replay().turns and record.badge() is none
 }
 
 test "the first try's result outlasts any number of tries, but not a new game" {
-  var record = won_game()
+  var record = won_record()
   for turn in [8, 0, 4] {
     expect record.try_again(turn, copy record)
     make_moves(edit record, List.filled(24 - turn, []))
@@ -71,7 +66,7 @@ test "the first try's result outlasts any number of tries, but not a new game" {
 fn letters(game: Game) -> Text { game.land.spell(valley.plots.filter(is_field)) }
 
 test "a game that the first release saved has the same words, purses and last letters" {
-  record = json.decode<Record>(finished_game)
+  record = won_record()
   game = record.replay()
   expect record.rival == :silas and record.hints_left() == 1
   expect game.turns.map(turn => turn.word).join(",")

@@ -1,6 +1,8 @@
-import json
 import test_tabs { BoundingBox, BrowserTab, css, wait }
-import ../helpers { choose_turn, click_fields, first_game, seventh_turn, teeth, won_game }
+import ../helpers {
+  choose_turn, click_fields, first_game, in_game, moves_of, only_passes, saved_text, seventh_turn,
+  teeth, won_game,
+}
 import ../rules/game { Game }
 import ../rules/record { Record, ValleyNumber }
 import ../rules/rival { Rival }
@@ -50,12 +52,12 @@ test "further arrows go on from a past forecast's end for five turns, or until t
 
 test "during a game, there are further arrows only while looking back" {
   tab = seventh_turn()
-  saved = tab.stored(:unsent, "shadow-tax")
+  saved = saved_text(tab)
   choose_turn(tab, 1)
   expect path(tab, "further") == [37, 38, 30, 21, 13, 7]
   tab.click("Back to the game")
   expect path(tab, "arrow") == [30, 21, 13, 7, 8] and path(tab, "further") == []
-  expect tab.stored(:unsent, "shadow-tax") == saved
+  expect saved_text(tab) == saved
 }
 
 test "they stop where the present forecast does, even while a turn's coins are falling" {
@@ -105,12 +107,7 @@ test "further arrows go over the chain and under the letters, and keep clear of 
 test "a further arrow stands beside the forecast's on an edge that they share" {
   set_time_limit(120s)
   (valley_number, turn) = each((38, 1), (41, 16))
-  tab = first_game()
-  tab.store(:unsent, "shadow-tax", json.encode(Record {
-    valley_number,
-    moves: List.filled(22, []),
-  }))
-
+  tab = in_game(only_passes(22, valley_number))
   choose_turn(tab, turn)
   expect 12.0 < clearance(tab, ".further", ".arrow") < 20.0
 }
@@ -151,12 +148,7 @@ test "on every turn, no scenery is over an arrow, and the marks keep out of each
   valley_number = each(38, 41)
   var game = Game(valley_number)
   for _ in 0..22 { game.play(Rival.silas.choose(game.outlook())) }
-  tab = first_game()
-  tab.store(:unsent, "shadow-tax", json.encode(Record {
-    valley_number,
-    moves: game.turns.map(turn => turn.fields),
-  }))
-
+  tab = in_game(Record { valley_number, moves: moves_of(game) })
   for turn in 1..=19 {
     choose_turn(tab, turn)
     expect clearance(tab, ".arrow", ".step circle") > 23.0

@@ -1,7 +1,9 @@
 import test_tabs { css, wait }
 import ../helpers {
-  advice, click_fields, field, fields_with, first_game, purses, type_word, wait_for_turn, word,
+  advice, click_fields, field, fields_with, first_game, in_game, purses, teeth, type_word,
+  wait_for_turn, word,
 }
+import ../rules/record { Record }
 
 with test_tabs
 
@@ -58,8 +60,7 @@ test "a word stops at eight letters" {
 }
 
 test "a word of eight letters can be typed and claimed" {
-  tab = first_game()
-  tab.store(:unsent, "shadow-tax", `{"valley_number":2}`)
+  tab = in_game(Record { valley_number: 2 })
   type_word(tab, "ailerons")
   tab.press("enter")
   wait_for_turn(tab, 2)

@@ -1,11 +1,12 @@
 import json
 import test_tabs { BrowserTab, css, open_tab, wait }
 import ../helpers {
-  choose_turn, click_fields, field, fields_with, finished_game, first_game, purses, seventh_turn,
-  teeth, type_word, wait_for_turn, won_game, word,
+  choose_turn, click_fields, field, fields_with, first_game, in_game, only_passes, purses,
+  save_record, save_text, saved_record, saved_text, seventh_turn, teeth, type_word, wait_for_turn,
+  won_game, won_save, word,
 }
-import ../rules/record { Record }
 import ../rules/rival { Rival }
+import ../rules/valley { Plot }
 
 with test_tabs
 
@@ -33,7 +34,7 @@ test "a ledger row shows its turn as it stood, and Escape returns to the half-sp
   at_second = picture(tab)
   wait_for_turn(tab, 3)
   type_word(tab, "mal")
-  (present, saved) = (picture(tab), tab.stored(:unsent, "shadow-tax"))
+  (present, saved) = (picture(tab), saved_text(tab))
   expect tab.name_of(field(13)).starts_with("U, yours")
   expect tab.name_of(field(14)).starts_with("M, yours")
 
@@ -59,7 +60,7 @@ test "a ledger row shows its turn as it stood, and Escape returns to the half-sp
   type_word(tab, "t")
   tab.press("escape")
   expect picture(tab) == present and word(tab) == "MAL"
-  expect tab.stored(:unsent, "shadow-tax") == saved
+  expect saved_text(tab) == saved
 }
 
 test "nothing can be spelled, taken back or claimed while looking back" {
@@ -121,8 +122,7 @@ test "the rival finishes its turn without moving the view" {
 }
 
 test "a harvest that comes while looking back is announced on returning" {
-  tab = first_game()
-  tab.store(:unsent, "shadow-tax", json.encode(Record { moves: List.filled(23, []) }))
+  tab = in_game(only_passes(23))
   choose_turn(tab, 1)
   wait(10s)
   expect tab.count(css(".ledger b")) == 24 and tab.count(css("#verdict")) == 0
@@ -158,7 +158,7 @@ test "looking back ends when the rival's move finds that another tab has changed
   tab = seventh_turn()
   tab.click("Pass")
   choose_turn(tab, 2)
-  tab.store(:unsent, "shadow-tax", `{"valley_number":7,"moves":[[],[]]}`, is_heard: false)
+  save_record(tab, only_passes(2, valley_number: 7), is_heard: false)
   wait(10s)
   expect not is_in_the_past(tab) and tab.is_visible("valley 7") and tab.is_enabled("Pass")
 }
@@ -185,12 +185,8 @@ fn try_again_from(tab: BrowserTab, number: Int) {
   tab.click("Try again")
 }
 
-fn saved_record(tab: BrowserTab) -> Record {
-  json.decode<Record>(tab.stored(:unsent, "shadow-tax") else "\{}")
-}
-
 // Plays one of the player's turns, and waits out the rival's.
-fn play_round(tab: BrowserTab, fields: [Int]) {
+fn play_round(tab: BrowserTab, fields: [Plot]) {
   click_fields(tab, fields)
   tab.click(if fields.is_empty() { "Pass" } else { "Claim" })
   wait(8s)
@@ -229,7 +225,7 @@ test "the same words end a second try as they did the first, and its badge stays
   tab = won_game()
   first = saved_record(tab)
   try_again_from(tab, 9)
-  for turn in 8..24 by 2 { play_round(tab, first.moves[turn].map(plot => Int(plot))) }
+  for turn in 8..24 by 2 { play_round(tab, first.moves[turn]) }
   expect saved_record(tab).moves == first.moves and tab.is_visible("You win, 84 to 58!")
   expect tab.is_visible("You won the first try, 84 to 58.") and badges(tab) == ["Silas"]
 }
@@ -238,7 +234,7 @@ test "the same words end a second try as they did the first, and its badge stays
 fn win(tab: BrowserTab) {
   while not tab.is_visible("Play again") {
     game = saved_record(tab).replay()
-    play_round(tab, Rival.silas.choose(game.outlook()).map(plot => Int(plot)))
+    play_round(tab, Rival.silas.choose(game.outlook()))
   }
 
   expect tab.has_text(css("#verdict"), "You win")
@@ -276,7 +272,7 @@ test "declining to try again changes nothing" {
   choose_turn(tab, 9)
   tab.click("Try again from here")
   if each(true, false) { tab.click("Cancel") } else { tab.press("escape") }
-  expect tab.stored(:unsent, "shadow-tax") == finished_game
+  expect saved_text(tab) == won_save
   expect tab.is_visible("Looking back at turn 9") and tab.count(css("dialog")) == 0
 }
 
@@ -290,9 +286,9 @@ test "a new game that another tab starts before the answer is left alone" {
   other.click("Play again")
   other.click("Start")
   play_round(other, [])
-  started = other.stored(:unsent, "shadow-tax")
+  started = saved_text(other)
   tab.click("Try again")
-  expect tab.is_visible(refusal) and tab.stored(:unsent, "shadow-tax") == started
+  expect tab.is_visible(refusal) and saved_text(tab) == started
   for shown in [tab, other] {
     expect shown.is_visible("Turn 3 of 24") and not shown.is_visible("Second try")
   }
@@ -302,10 +298,10 @@ test "so is a game that another tab has finished, whether or not this one has he
   tab = won_game()
   choose_turn(tab, 9)
   tab.click("Try again from here")
-  unseen = json.encode(Record { moves: List.filled(24, []) })
-  tab.store(:unsent, "shadow-tax", unseen, is_heard: each(true, false))
+  unseen = json.encode(only_passes(24))
+  save_text(tab, unseen, is_heard: each(true, false))
   tab.click("Try again")
-  expect tab.is_visible(refusal) and tab.stored(:unsent, "shadow-tax") == unseen
+  expect tab.is_visible(refusal) and saved_text(tab) == unseen
   expect tab.is_visible("valley 16") and not is_in_the_past(tab)
 }
 

@@ -1,7 +1,8 @@
 import json
 import test_tabs { BrowserTab, css, open_blank_tab, open_tab, wait }
 import ../helpers {
-  choose_turn, click_fields, finished_game, first_game, purses, teeth, wait_for_turn, word,
+  choose_turn, click_fields, first_game, only_passes, purses, save_record, save_text, saved_text,
+  teeth, wait_for_turn, won_record, won_save, word,
 }
 import ../rules/record { Record }
 
@@ -34,7 +35,7 @@ test "two tabs share one game, and the rival moves only once" {
 
 test "a tab that hasn't heard of the last move can't pass for the rival" {
   tab = first_game()
-  tab.store(:unsent, "shadow-tax", `{"moves":[[28,19,20,13,14]]}`, is_heard: false)
+  save_record(tab, Record { moves: [teeth] }, is_heard: false)
   tab.click("Pass")
   wait_for_turn(tab, 3)
   expect tab.count(css(".soil.rival")) > 4
@@ -42,15 +43,15 @@ test "a tab that hasn't heard of the last move can't pass for the rival" {
 
 test "a tab that hasn't heard of the third hint can't give a fourth" {
   tab = first_game()
-  spent = `{"moves":[[],[],[],[],[],[],[],[]],"hinted_turns":[2,4,6]}`
-  tab.store(:unsent, "shadow-tax", spent, is_heard: false)
+  spent = Record { ..only_passes(8), hinted_turns: [2, 4, 6] }
+  save_record(tab, spent, is_heard: false)
   tab.click("Hint (3)")
   expect word(tab) == "" and tab.is_visible("Turn 9 of 24") and tab.is_disabled("Hint (0)")
 }
 
 test "a tab that hasn't heard of a new game doesn't charge it for the old game's hint" {
   tab = first_game()
-  tab.store(:unsent, "shadow-tax", `{"valley_number":7}`, is_heard: false)
+  save_record(tab, Record { valley_number: 7 }, is_heard: false)
   tab.click("Hint (3)")
   expect word(tab) == "" and tab.is_visible("valley 7")
   tab.click("Hint (3)")
@@ -64,9 +65,9 @@ test "whatever a tab does, it leaves alone a saved game that it hasn't shown" {
   set_time_limit(120s)
   tab = first_game()
   saving = each(Saving.word, :pass, :hint, :rivals_move, :new_game)
-  unseen = each(Record { moves: [[], []] }, Record { valley_number: 7, hinted_turns: [0] })
+  unseen = each(only_passes(2), Record { valley_number: 7, hinted_turns: [0] })
   if saving == :rivals_move { tab.click("Pass") }
-  tab.store(:unsent, "shadow-tax", json.encode(unseen), is_heard: false)
+  save_record(tab, unseen, is_heard: false)
   match saving {
     :word => {
       click_fields(tab, teeth)
@@ -82,7 +83,7 @@ test "whatever a tab does, it leaves alone a saved game that it hasn't shown" {
   }
 
   wait(10s)
-  expect tab.stored(:unsent, "shadow-tax") == json.encode(unseen)
+  expect saved_text(tab) == json.encode(unseen)
 
   // It has caught up, so the next try will work.
   expect tab.is_visible("valley {unseen.valley_number}")
@@ -132,7 +133,7 @@ test "whatever the player does outlasts a kill, which can undo every write to :l
   deed = each(Deed.word, :pass, :hint, :new_game, :win, :second_try)
   tab = first_game()
   if deed is :win | :second_try {
-    tab.store(:local, "shadow-tax", json.encode(json.decode<Record>(finished_game).before_turn(23)))
+    tab.store(:local, "shadow-tax", json.encode(won_record().before_turn(23)))
   }
 
   on_disk = Map.of(tab.stored_keys(:local), key => (key, tab.stored(:local, key)))
@@ -147,12 +148,20 @@ test "whatever the player does outlasts a kill, which can undo every write to :l
 
 test "a saved game is played up to its first illegal move, and goes on from there" {
   tab = first_game()
-  tab.store(:unsent, "shadow-tax", each(`{"moves":[[0,60,30],[]]}`, `{"moves":[[99]]}`, "junk"))
+  save_text(tab, each(`{"moves":[[0,60,30],[]]}`, `{"moves":[[99]]}`, "junk"))
   expect tab.is_visible("Turn 1 of 24")
   click_fields(tab, teeth)
   tab.click("Claim")
   wait_for_turn(tab, 3)
   expect purses(tab) == ["5", "0"]
+}
+
+test "a save may leave out any field, which is then as in the first game" {
+  (text, turn, valley_number) = each((`{"valley_number":7}`, 1, 7), (`{"moves":[[],[]]}`, 3, 16))
+  tab = first_game()
+  save_text(tab, text)
+  expect tab.is_visible("Turn {turn} of 24") and tab.is_visible("valley {valley_number}")
+  expect tab.texts(css(".purse .name")) == ["You", "Pip"] and tab.is_enabled("Hint (3)")
 }
 
 test "the game goes on when it can't be saved" {
@@ -166,7 +175,7 @@ test "the game goes on when it can't be saved" {
 
 test "the page replays a game that the first release saved" {
   tab = first_game()
-  tab.store(:local, "shadow-tax", finished_game)
+  tab.store(:local, "shadow-tax", won_save)
   tab.reload()
   expect tab.texts(css("#verdict")) == ["You win, 84 to 58!"]
 }
@@ -190,7 +199,7 @@ fn after_old_release(old_game: Str) -> BrowserTab {
 }
 
 test "an earlier release's game and badges load, and its game stays gone once it's been replaced" {
-  tab = after_old_release(finished_game)
+  tab = after_old_release(won_save)
   expect tab.is_visible("You win, 84 to 58!")
   tab.click("Play again")
   expect tab.texts(css(".rivals label:has(.badge) b")) == ["Maud", "Silas"]
@@ -223,8 +232,8 @@ test "a tab of an earlier release is followed, but only until this one saves" {
 }
 
 test "an earlier release's game doesn't take the place of a save that's damaged" {
-  tab = after_old_release(finished_game)
-  tab.store(:unsent, "shadow-tax", "junk")
+  tab = after_old_release(won_save)
+  save_text(tab, "junk")
   tab.reload()
   expect tab.is_visible("Turn 1 of 24") and tab.is_visible("valley 16")
 }

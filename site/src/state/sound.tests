@@ -1,5 +1,6 @@
 import test_tabs { BrowserTab }
-import ../helpers { click_fields, first_game, teeth, wait_for_turn }
+import ../helpers { click_fields, first_game, save_record, teeth, wait_for_turn }
+import ../rules/record { Record }
 
 data FakeSpeaker { is_unlocked: Bool }
 
@@ -13,7 +14,7 @@ fn pitches() -> List<F64> { Speaker.play.calls.map(call => call.args.frequency) 
 // Pip answers with the four letters of MUSE, and the kingdom pays the player three coins.
 fn hear_pips_answer(tab: BrowserTab) {
   tab.store(:local, "shadow-tax-sound", "true")
-  tab.store(:unsent, "shadow-tax", `{"moves":[[28,19,20,13,14]]}`)
+  save_record(tab, Record { moves: [teeth] })
   tab.reload()
   wait_for_turn(tab, 3)
 }
