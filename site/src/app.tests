@@ -1,7 +1,7 @@
 import test_tabs { css, wait }
 import ./helpers {
-  advice, click_fields, field, fields_with, first_game, in_game, purses, seventh_turn, teeth,
-  wait_for_turn, word,
+  advice, click_fields, field, fields_with, first_game, in_game, is_on_screen, purses, seventh_turn,
+  teeth, wait_for_turn, word,
 }
 import ./rules/record { Record }
 import ./rules/valley { Plot }
@@ -145,11 +145,7 @@ test "the valley and the Claim button fit on the screen together" {
   tab = first_game()
   tab.resize(width, height)
   expect not tab.overflows_horizontally(css("html"))
-  for target in [css("#valley"), css("#claim")] {
-    box = tab.bounding_box(target)
-    expect box.x >= 0.0 and box.x + box.width <= F64(width)
-    expect box.y >= 0.0 and box.y + box.height <= F64(height)
-  }
+  for target in [css("#valley"), css("#claim")] { expect is_on_screen(tab, target, width, height) }
 }
 
 test "a turn can be played with sound, and the choice is remembered" {

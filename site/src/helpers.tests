@@ -11,7 +11,7 @@
 //         50  51  52  53  54  55                A N A G N S
 //           56  57  58  59  60                   E H W E W
 import json
-import test_tabs { BrowserTab, becomes_true, css, open_tab }
+import test_tabs { BoundingBox, BrowserTab, becomes_true, css, open_tab }
 import ./rules/game { Game }
 import ./rules/record { Record, ValleyNumber }
 import ./rules/valley { Plot }
@@ -85,6 +85,22 @@ pub fn won_game() -> BrowserTab {
 
 pub fn choose_turn(tab: BrowserTab, number: Int) { tab.click(css("#turn-{number}")) }
 
+// Tries again from the turn that's being looked back at.
+pub fn try_again(tab: BrowserTab) {
+  tab.click("Try again from here")
+  tab.click("Try again")
+}
+
+pub fn try_again_from(tab: BrowserTab, number: Int) {
+  choose_turn(tab, number)
+  try_again(tab)
+}
+
+// Opens New game from the harvest if that's showing, and otherwise from the masthead.
+pub fn open_new_game(tab: BrowserTab) {
+  tab.click(if tab.is_visible("Play again") { "Play again" } else { "New game" })
+}
+
 pub fn field(plot: Int) -> Text { css("#field-{plot}") }
 
 pub fn click_fields(tab: BrowserTab, plots: [Plot]) {
@@ -100,11 +116,37 @@ pub fn fields_with(tab: BrowserTab, selector: Str) -> List<Int> {
   List.filled_by(61, plot => plot).filter(plot => tab.count(css("#field-{plot}{selector}")) > 0)
 }
 
+pub fn chosen_fields(tab: BrowserTab) -> List<Int> { fields_with(tab, "[aria-pressed=true]") }
+
 pub fn word(tab: BrowserTab) -> Text { tab.texts(css(".word .tile")).join("") }
 
 pub fn advice(tab: BrowserTab) -> Text { tab.texts(css(".advice")).join("") }
 
 pub fn purses(tab: BrowserTab) -> List<Text> { tab.texts(css(".purse .coins")) }
+
+// The rivals that New game marks as Beaten. It has to be open.
+pub fn badges(tab: BrowserTab) -> List<Text> {
+  expect tab.is_visible("Who farms next door?")
+  tab.texts(css(".rivals label:has(.badge) b"))
+}
+
+fn is_inside(box: BoundingBox, frame: BoundingBox) -> Bool {
+  box.x >= frame.x
+    and box.y >= frame.y
+    and box.x + box.width <= frame.x + frame.width
+    and box.y + box.height <= frame.y + frame.height
+}
+
+// Whether all of the target is in a window of this size.
+pub fn is_on_screen(tab: BrowserTab, target: Str, width: Int, height: Int) -> Bool {
+  screen = BoundingBox { x: 0.0, y: 0.0, width: F64(width), height: F64(height) }
+  is_inside(tab.bounding_box(target), screen)
+}
+
+// Whether all of the target shows in the open dialog, as that's scrolled now.
+pub fn shows_in_dialog(tab: BrowserTab, target: Str) -> Bool {
+  is_inside(tab.bounding_box(target), tab.bounding_box(css("dialog")))
+}
 
 pub fn wait_for_turn(tab: BrowserTab, number: Int) {
   expect becomes_true(15s, () => tab.is_visible("Turn {number} of 24"))

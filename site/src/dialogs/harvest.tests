@@ -1,7 +1,7 @@
 import test_tabs { BrowserTab, css, wait }
 import ../helpers {
-  first_game, in_game, moves_of, only_passes, purses, save_record, type_word, won_harvest,
-  won_record, word,
+  badges, first_game, in_game, is_on_screen, moves_of, only_passes, purses, save_record,
+  shows_in_dialog, type_word, won_harvest, won_record, word,
 }
 import ../rules/game { Coins, Game }
 import ../rules/record { Record, ValleyNumber }
@@ -38,7 +38,7 @@ test "a whole game on the page ends as the same game does under the rules alone"
   expect word(tab) == ""
   tab.click("See the result")
   tab.click("Play again")
-  expect tab.texts(css(".rivals label:has(.badge) b")) == ["Pip"]
+  expect badges(tab) == ["Pip"]
   tab.click("Start")
   expect purses(tab) == ["0", "0"]
 }
@@ -73,7 +73,7 @@ test "a tie earns no badge" {
 test "a win earns the badge of the rival who lost, and the next game has all its hints" {
   tab = won_harvest()
   tab.click("Play again")
-  expect tab.texts(css(".rivals label:has(.badge) b")) == ["Silas"]
+  expect badges(tab) == ["Silas"]
   tab.click("Start")
   expect tab.is_enabled("Hint (3)")
 }
@@ -113,10 +113,6 @@ test "a second try's verdict and buttons fit on a phone together" {
   tab = first_game()
   tab.resize(width, height)
   save_record(tab, Record { ..won_record(), first_try: Coins { player: 1, rival: 94 } })
-  frame = tab.bounding_box(css("dialog"))
-  expect frame.y >= 0.0 and frame.y + frame.height <= F64(height)
-  for target in [css("#verdict"), "Look back", "Play again"] {
-    box = tab.bounding_box(target)
-    expect box.y >= frame.y and box.y + box.height <= frame.y + frame.height
-  }
+  expect is_on_screen(tab, css("dialog"), width, height)
+  for target in [css("#verdict"), "Look back", "Play again"] { expect shows_in_dialog(tab, target) }
 }

@@ -1,4 +1,5 @@
 import test_tabs { css, open_tab }
+import ../helpers { is_on_screen }
 
 with test_tabs
 
@@ -20,8 +21,7 @@ test "the rules say where the words come from, and a phone can still reach their
   expect tab.is_visible("The words come from Vim’s English spelling dictionary.")
   expect not tab.overflows_horizontally(css("dialog"))
   tab.scroll_by(css("dialog"), 0.0, 2000.0)
-  box = tab.bounding_box("To the fields")
-  expect box.y >= 0.0 and box.y + box.height <= F64(height)
+  expect is_on_screen(tab, "To the fields", width, height)
   tab.click("To the fields")
   expect not tab.is_visible("Spell to claim")
 }

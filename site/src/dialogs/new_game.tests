@@ -1,7 +1,8 @@
 import test_tabs { BrowserTab, becomes_true, css, role, wait }
 import ../helpers {
-  choose_turn, click_fields, first_game, in_game, only_passes, purses, save_record, save_text,
-  saved_record, saved_text, seventh_turn, teeth, type_word, won_harvest, won_record, won_save, word,
+  choose_turn, click_fields, first_game, in_game, only_passes, open_new_game, purses, save_record,
+  save_text, saved_record, saved_text, seventh_turn, shows_in_dialog, teeth, type_word, won_harvest,
+  won_record, won_save, word,
 }
 import ../rules/game { Game }
 import ../rules/record { Record }
@@ -144,7 +145,7 @@ fn new_game_after(moves: Size, is_fresh: Bool) -> BrowserTab {
   tab = in_game(won_record().before_turn(if is_fresh { moves - 1 } else { moves }))
   if is_fresh and moves % 2 == 1 { tab.click("Pass") }
   expect becomes_true(5s, () => saved_record(tab).moves.size == moves)
-  tab.click(if tab.is_visible("Play again") { "Play again" } else { "New game" })
+  open_new_game(tab)
   tab
 }
 
@@ -175,11 +176,11 @@ test "on a small screen, the warning is in sight wherever a game can be started 
   (width, height) = each((320, 568), (360, 640), (844, 390))
   tab = new_game_after(2, false)
   tab.resize(width, height)
+  warning = css("dialog .warning")
   for control in [css("input[inputmode]"), "Start"] {
     tab.focus(control)
-    (frame, warning) = (tab.bounding_box(css("dialog")), tab.bounding_box(css("dialog .warning")))
-    expect warning.y >= frame.y and warning.y + warning.height <= frame.y + frame.height
-    expect not warning.overlaps(tab.bounding_box(control))
+    expect shows_in_dialog(tab, warning)
+    expect not tab.bounding_box(warning).overlaps(tab.bounding_box(control))
   }
 }
 

@@ -1,6 +1,7 @@
 import test_tabs { BoundingBox, BrowserTab, css, open_tab, wait }
 import ../helpers {
-  choose_turn, first_game, purses, save_record, seventh_turn, wait_for_turn, won_game, won_record,
+  choose_turn, first_game, is_on_screen, purses, save_record, seventh_turn, try_again,
+  wait_for_turn, won_game, won_record,
 }
 
 with test_tabs
@@ -93,8 +94,7 @@ test "the shown row stays in sight with the hint, and trying again returns to th
   tab.click("Later")
   tab.click("Show the hint")
   expect is_in_sight(tab, 9)
-  tab.click("Try again from here")
-  tab.click("Try again")
+  try_again(tab)
   expect tab.is_visible("Turn 9 of 24") and is_in_sight(tab, 8)
 }
 
@@ -107,11 +107,6 @@ test "the shown row stays in sight when the rival's last turn brings the hint an
   expect bottom(tab.bounding_box(css(".days"))) <= tab.bounding_box(css(".ledger")).y
 }
 
-fn is_on_screen(tab: BrowserTab, target: Str, height: Int) -> Bool {
-  box = tab.bounding_box(target)
-  box.y >= 0.0 and bottom(box) <= F64(height)
-}
-
 test "on a phone, the ledger never scrolls the valley or the buttons out of view" {
   set_time_limit(120s)
   (width, height) = each((390, 800), (844, 390))
@@ -121,13 +116,14 @@ test "on a phone, the ledger never scrolls the valley or the buttons out of view
   for button in List.filled(10, "Earlier") + ["Later"] {
     tab.click(button)
     for target in [css("#valley"), "Earlier", "Later", "Back to the game"] {
-      expect is_on_screen(tab, target, height)
+      expect is_on_screen(tab, target, width, height)
     }
   }
 
   expect tab.is_visible("Looking back at turn 4")
   tab.click("Back to the game")
-  expect is_on_screen(tab, css("#valley"), height) and is_on_screen(tab, "See the result", height)
+  expect is_on_screen(tab, css("#valley"), width, height)
+  expect is_on_screen(tab, "See the result", width, height)
 }
 
 test "the shown row stays in sight when a tablet is turned, and the valley when it's turned back" {
@@ -139,7 +135,7 @@ test "the shown row stays in sight when a tablet is turned, and the valley when 
   expect is_in_sight(tab, 3)
   tab.resize(820, 1180)
   for target in [css("#valley"), "Earlier", "Later", "Back to the game"] {
-    expect is_on_screen(tab, target, 1180)
+    expect is_on_screen(tab, target, 820, 1180)
   }
 }
 
@@ -166,7 +162,7 @@ test "from a window of any size to any wide one, the shown row ends up in sight"
     for after in windows[..4] {
       tab.resize(before.0, before.1)
       tab.resize(after.0, after.1)
-      expect is_in_sight(tab, turn) and is_on_screen(tab, "Earlier", after.1)
+      expect is_in_sight(tab, turn) and is_on_screen(tab, "Earlier", after.0, after.1)
     }
   }
 }

@@ -1,14 +1,12 @@
 import test_tabs { BrowserTab, css, wait }
 import ../helpers {
-  choose_turn, fields_with, in_game, only_passes, saved_text, seventh_turn, won_game, won_record,
+  choose_turn, chosen_fields, in_game, only_passes, saved_text, seventh_turn, won_game, won_record,
   won_save,
 }
 
 with test_tabs
 
 fn missed(tab: BrowserTab) -> List<Text> { tab.texts(css(".missed")) }
-
-fn chain(tab: BrowserTab) -> List<Int> { fields_with(tab, "[aria-pressed=true]") }
 
 test "after the harvest, the player's turns name the hint, and the miss if there was one" {
   tab = won_game()
@@ -29,15 +27,15 @@ test "the hint's chain can take the place of the player's, and that spends no hi
   tab = won_game()
   choose_turn(tab, 9)
   tab.click("Show the hint")
-  expect chain(tab) == [32, 40, 41, 49, 55] and tab.count(css(".seized")) == 4
+  expect chosen_fields(tab) == [32, 40, 41, 49, 55] and tab.count(css(".seized")) == 4
   expect tab.attribute(css(".trail path"), "d") == "M474 560L512 500L550 560L588 620L550 680"
   tab.click("Show the hint")
-  expect chain(tab) == [] and tab.count(css(".seized")) == 0
+  expect chosen_fields(tab) == [] and tab.count(css(".seized")) == 0
   tab.click("Show the hint")
   tab.click("Later")
-  expect chain(tab) == [48, 49, 54, 55]
+  expect chosen_fields(tab) == [48, 49, 54, 55]
   tab.click("Later")
-  expect chain(tab) == [16, 23, 30, 31, 32, 38]
+  expect chosen_fields(tab) == [16, 23, 30, 31, 32, 38]
   expect saved_text(tab) == won_save
 }
 

@@ -1,7 +1,7 @@
 import test_tabs { BoundingBox, BrowserTab, css, wait }
 import ../helpers {
   choose_turn, click_fields, first_game, in_game, moves_of, only_passes, saved_text, seventh_turn,
-  teeth, won_game,
+  teeth, try_again_from, won_game,
 }
 import ../rules/game { Game }
 import ../rules/record { Record, ValleyNumber }
@@ -71,9 +71,7 @@ test "they stop where the present forecast does, even while a turn's coins are f
 
 test "a second try's stop there too" {
   tab = won_game()
-  choose_turn(tab, 13)
-  tab.click("Try again from here")
-  tab.click("Try again")
+  try_again_from(tab, 13)
   choose_turn(tab, 12)
   expect path(tab, "further") == [9, 8]
 }

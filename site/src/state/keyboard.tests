@@ -1,6 +1,6 @@
 import test_tabs { css, wait }
 import ../helpers {
-  advice, click_fields, field, fields_with, first_game, in_game, purses, teeth, type_word,
+  advice, chosen_fields, click_fields, field, first_game, in_game, purses, teeth, type_word,
   wait_for_turn, word,
 }
 import ../rules/record { Record }
@@ -11,7 +11,7 @@ test "a typed word is found on the land, and Enter claims it" {
   tab = first_game()
   tab.focus("Pass")
   type_word(tab, "teeth")
-  expect fields_with(tab, "[aria-pressed=true]") == [13, 14, 19, 20, 28]
+  expect chosen_fields(tab) == [13, 14, 19, 20, 28]
   tab.press("enter")
   wait_for_turn(tab, 2)
   expect purses(tab) == ["2", "0"]
@@ -47,7 +47,7 @@ test "the arrow keys and Space pick fields, and stop short of a farmhouse" {
     tab.press(key)
   }
 
-  expect fields_with(tab, "[aria-pressed=true]") == [19, 20, 27]
+  expect chosen_fields(tab) == [19, 20, 27]
   tab.press("down")
   expect tab.is_focused(field(28))
 }

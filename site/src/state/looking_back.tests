@@ -1,9 +1,9 @@
 import json
 import test_tabs { BrowserTab, css, open_tab, wait }
 import ../helpers {
-  choose_turn, click_fields, field, fields_with, first_game, in_game, only_passes, purses,
-  save_record, save_text, saved_record, saved_text, seventh_turn, teeth, type_word, wait_for_turn,
-  won_game, won_save, word,
+  badges, choose_turn, chosen_fields, click_fields, field, first_game, in_game, is_on_screen,
+  only_passes, purses, save_record, save_text, saved_record, saved_text, seventh_turn, teeth,
+  try_again_from, type_word, wait_for_turn, won_game, won_save, word,
 }
 import ../rules/rival { Rival }
 import ../rules/valley { Plot }
@@ -42,7 +42,7 @@ test "a ledger row shows its turn as it stood, and Escape returns to the half-sp
   expect picture(tab) == at_first and purses(tab) == ["0", "0"] and tab.is_visible("Turn 1 of 24")
   expect tab.name_of(field(13)) == "T, unclaimed, 3 coins forecast"
   expect tab.name_of(field(14)) == "H, unclaimed, 2 coins forecast"
-  expect fields_with(tab, "[aria-pressed=true]") == [13, 14, 19, 20, 28]
+  expect chosen_fields(tab) == [13, 14, 19, 20, 28]
   expect story(tab)
     == "You claimed TEETH, which added 13 forecast coins and took none. The tax was 2 for you and 0 for Pip."
   expect tab.is_disabled("Earlier")
@@ -172,17 +172,9 @@ test "choosing a row far down the ledger brings the valley and the buttons into 
     choose_turn(tab, number)
     expect tab.is_visible("Turn {number} of 24") and not tab.overflows_horizontally(css("html"))
     for target in [css("#valley"), "Earlier", "Later", "Back to the game"] {
-      box = tab.bounding_box(target)
-      expect box.x >= 0.0 and box.x + box.width <= F64(width)
-      expect box.y >= 0.0 and box.y + box.height <= F64(height)
+      expect is_on_screen(tab, target, width, height)
     }
   }
-}
-
-fn try_again_from(tab: BrowserTab, number: Int) {
-  choose_turn(tab, number)
-  tab.click("Try again from here")
-  tab.click("Try again")
 }
 
 // Plays one of the player's turns, and waits out the rival's.
@@ -190,11 +182,6 @@ fn play_round(tab: BrowserTab, fields: [Plot]) {
   click_fields(tab, fields)
   tab.click(if fields.is_empty() { "Pass" } else { "Claim" })
   wait(8s)
-}
-
-fn badges(tab: BrowserTab) -> List<Text> {
-  tab.click("Play again")
-  tab.texts(css(".rivals label:has(.badge) b"))
 }
 
 test "trying again goes back to just before the turn, as a second try that outlasts a reload" {
@@ -227,7 +214,9 @@ test "the same words end a second try as they did the first, and its badge stays
   try_again_from(tab, 9)
   for turn in 8..24 by 2 { play_round(tab, first.moves[turn]) }
   expect saved_record(tab).moves == first.moves and tab.is_visible("You win, 84 to 58!")
-  expect tab.is_visible("You won the first try, 84 to 58.") and badges(tab) == ["Silas"]
+  expect tab.is_visible("You won the first try, 84 to 58.")
+  tab.click("Play again")
+  expect badges(tab) == ["Silas"]
 }
 
 // Plays on to the harvest with the words that Silas would choose.
@@ -256,7 +245,9 @@ test "winning a later try earns no badge, but winning a new game in the same val
   win(tab)
   for _ in 0..2 {
     expect tab.texts(css(".harvest .second-try")) == ["Second try"]
-    expect tab.is_visible("Pip won the first try, 94 to 1.") and badges(tab) == []
+    expect tab.is_visible("Pip won the first try, 94 to 1.")
+    tab.click("Play again")
+    expect badges(tab) == []
     tab.reload()
   }
 
@@ -264,7 +255,9 @@ test "winning a later try earns no badge, but winning a new game in the same val
   tab.type(css("input[inputmode]"), "16")
   tab.click("Start")
   win(tab)
-  expect not tab.is_visible("Second try") and badges(tab) == ["Pip"]
+  expect not tab.is_visible("Second try")
+  tab.click("Play again")
+  expect badges(tab) == ["Pip"]
 }
 
 test "declining to try again changes nothing" {

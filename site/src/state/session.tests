@@ -1,8 +1,8 @@
 import json
 import test_tabs { BrowserTab, css, open_blank_tab, open_tab, wait }
 import ../helpers {
-  choose_turn, click_fields, first_game, only_passes, purses, save_record, save_text, saved_text,
-  teeth, wait_for_turn, won_record, won_save, word,
+  badges, click_fields, first_game, only_passes, open_new_game, purses, save_record, save_text,
+  saved_text, teeth, try_again_from, wait_for_turn, won_record, won_save, word,
 }
 import ../rules/record { Record }
 
@@ -112,9 +112,7 @@ fn do(tab: BrowserTab, deed: Deed) {
     }
     :second_try => {
       do(tab, :win)
-      choose_turn(tab, 9)
-      tab.click("Try again from here")
-      tab.click("Try again")
+      try_again_from(tab, 9)
     }
   }
 
@@ -124,7 +122,7 @@ fn do(tab: BrowserTab, deed: Deed) {
 // The game and the badges, as they are when the page is next opened.
 fn after_reload(tab: BrowserTab) -> Text {
   tab.reload()
-  tab.click(if tab.is_visible("Play again") { "Play again" } else { "New game" })
+  open_new_game(tab)
   (tab.texts(css("#panel")) + tab.texts(css(".rivals"))).join("\n")
 }
 
@@ -202,14 +200,14 @@ test "an earlier release's game and badges load, and its game stays gone once it
   tab = after_old_release(won_save)
   expect tab.is_visible("You win, 84 to 58!")
   tab.click("Play again")
-  expect tab.texts(css(".rivals label:has(.badge) b")) == ["Maud", "Silas"]
+  expect badges(tab) == ["Maud", "Silas"]
   tab.click("Pip")
   tab.type(css("input[inputmode]"), "16")
   tab.click("Start")
   tab.reload()
   expect tab.is_visible("Turn 1 of 24") and tab.is_visible("valley 16")
   tab.click("New game")
-  expect tab.texts(css(".rivals label:has(.badge) b")) == ["Maud", "Silas"]
+  expect badges(tab) == ["Maud", "Silas"]
 }
 
 test "an earlier release's game goes on, even if nothing more can be saved" {
