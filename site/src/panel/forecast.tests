@@ -46,7 +46,7 @@ test "next turn's shadow is outlined again when the forecast shrinks from under 
   expect tab.texts(css(".outlined .when")) == ["+1"] and tab.count(css(".coming")) == 1
 }
 
-test "whichever map was being looked at as a game ended, the next outlines next turn's shadow" {
+test "a new game outlines next turn's shadow, whichever map was looked at as the last one ended" {
   set_time_limit(120s)
   tab = first_game()
   day = css(".day:nth-child({each(1..=5)})")

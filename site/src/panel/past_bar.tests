@@ -59,7 +59,7 @@ test "a turn that had no word to hint at can still be tried again" {
 
 fn afterward(tab: BrowserTab) -> Text { tab.texts(css(".afterward")).join("") }
 
-test "a sentence says what the word's fields were due along the further arrows" {
+test "a sentence says what a past word's fields were due along the further arrows" {
   (turn, sentence) = each(
     (4, "Over the 5 turns after the forecast, its fields were due 3 coins."),
     (3, "Over the 5 turns after the forecast, its fields were due none."),
@@ -72,7 +72,7 @@ test "a sentence says what the word's fields were due along the further arrows" 
   expect afterward(tab) == sentence
 }
 
-test "that sentence follows the word whose chain is drawn, and counts toward no miss" {
+test "what was due after the forecast is told of the drawn chain, and counts toward no miss" {
   tab = won_game()
   choose_turn(tab, 13)
   story = "You claimed MATZOT, which added 7 forecast coins and took 6. The tax was 2 for you and 4 for Silas."
@@ -84,7 +84,7 @@ test "that sentence follows the word whose chain is drawn, and counts toward no 
     == [story, hint, "Over the 5 turns after the forecast, its fields were due 9 coins."]
 }
 
-test "a pass has no such sentence until its hint is shown" {
+test "a pass says nothing of what was due after the forecast until its hint is shown" {
   tab = won_game()
   choose_turn(tab, 9)
   expect afterward(tab) == ""
@@ -93,7 +93,7 @@ test "a pass has no such sentence until its hint is shown" {
   expect missed(tab)[0].ends_with("You missed by 19.")
 }
 
-test "during a game, it counts no turn beyond the present forecast" {
+test "what was due after a past forecast counts no turn beyond the present one" {
   tab = seventh_turn()
   choose_turn(tab, 1)
   expect afterward(tab) == "Over the 5 turns after the forecast, its fields were due 8 coins."

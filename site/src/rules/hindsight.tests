@@ -8,7 +8,7 @@ fn past(record: Record, turn: Size) -> PastTurn {
   look_back(record, turn) else panic("that turn hasn't been played")
 }
 
-test "a turn has the letters and owners that it had before its word, and only once it's played" {
+test "a past turn has the letters and owners from before its word, and an unplayed one is none" {
   record = Record { moves: [teeth, muse] }
   first = past(record, 0)
   expect record.replay().land.spell([13, 14]) == "um" and first.outlook.land.spell([13, 14]) == "th"
@@ -89,7 +89,7 @@ test "the route goes on for five turns after a past forecast, or until the harve
   expect shown.further == further and shown.due_further(shown.played.fields) == due
 }
 
-test "during a game, it stops where the present forecast does" {
+test "during a game, the further route stops where the present forecast does" {
   record = won_record().before_turn(12)
   expect record.replay().outlook().forecast == [32, 24, 16, 9, 8]
   expect past(record, 7).further == [32, 24, 16, 9, 8] and past(record, 8).further == [24, 16, 9, 8]

@@ -26,7 +26,7 @@ test "each offensive word is in the full list, and isn't an everyday one" {
   }
 }
 
-test "each list is in order, and has only words of the right length" {
+test "each word list is in order, and has only words of the right length" {
   vocabulary = each(Vocabulary.everyday, Vocabulary.full)
   all = listed(vocabulary)
   expect all.is_sorted() and vocabulary.text().ends_with("\n")

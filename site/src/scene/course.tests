@@ -60,7 +60,7 @@ test "during a game, there are further arrows only while looking back" {
   expect saved_text(tab) == saved
 }
 
-test "they stop where the present forecast does, even while a turn's coins are falling" {
+test "further arrows stop where the present forecast does, even while a turn's coins are falling" {
   tab = seventh_turn()
   tab.click("Pass")
   choose_turn(tab, 6)
@@ -69,7 +69,7 @@ test "they stop where the present forecast does, even while a turn's coins are f
   expect tab.count(css(".further")) == 3
 }
 
-test "a second try's stop there too" {
+test "further arrows stop where the present forecast does in a second try" {
   tab = won_game()
   try_again_from(tab, 13)
   choose_turn(tab, 12)
@@ -130,7 +130,7 @@ test "TEETH hides none of the arrows, as it's spelled or when it's looked back a
   expect_four_plain_arrows(tab)
 }
 
-test "nor do the number 2 of PUCE, CUMIN, SELF or the hint FIRES, in the won game" {
+test "the chains and numbers of PUCE, CUMIN, SELF and the hint FIRES hide none of the arrows" {
   set_time_limit(120s)
   tab = won_game()
   for turn in [3, 7, 10, 9] {
@@ -157,7 +157,7 @@ test "on every turn, no scenery is over an arrow, and the marks keep out of each
   }
 }
 
-test "no number stands by an edge that the forecast crosses" (valley_number: ValleyNumber) {
+test "no chain's number stands by an edge that the forecast crosses" (valley_number: ValleyNumber) {
   var game = Game(valley_number)
   while not game.is_over() {
     forecast = game.outlook().forecast

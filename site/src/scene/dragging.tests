@@ -89,14 +89,14 @@ test "a quick drag back takes letters back, and leaves a word that can be claime
   wait_for_turn(tab, 2)
 }
 
-test "a jump that slips between two fields picks neither" {
+test "a drag's jump that slips between two fields picks neither" {
   tab = first_game()
   tab.resize(1200, 700)
   sweep(tab, [28, 19, 13])
   expect word(tab) == "TE"
 }
 
-test "a jump starts from where the pointer was pressed, and not from the middle of that field" {
+test "a drag's first jump starts from where the pointer was pressed, not from the field's middle" {
   tab = first_game()
   tab.resize(1200, 700)
 

@@ -80,7 +80,7 @@ test "nothing can be spelled, taken back or claimed while looking back" {
   wait_for_turn(tab, 8)
 }
 
-test "a key that's held down returns to the word, and neither clears nor claims it" {
+test "a held Escape or Enter ends looking back, and neither clears nor claims the word" {
   tab = seventh_turn()
   click_fields(tab, [6, 7, 1])
   choose_turn(tab, 1)
@@ -105,7 +105,7 @@ test "a finished game can be looked through, up to its last turn" {
   expect purses(tab) == ["84", "58"] and tab.is_focused("See the result")
 }
 
-test "the rival finishes its turn without moving the view" {
+test "the rival finishes its turn without changing the past turn that's shown" {
   set_time_limit(120s)
   tab = seventh_turn()
   tab.click("Pass")
@@ -271,7 +271,7 @@ test "declining to try again changes nothing" {
 
 const refusal = "The game has changed in another tab, so it’s been left as it is."
 
-test "a new game that another tab starts before the answer is left alone" {
+test "trying again leaves alone a new game that another tab starts while the question is up" {
   tab = won_game()
   other = open_tab("/")
   choose_turn(tab, 9)
@@ -287,7 +287,7 @@ test "a new game that another tab starts before the answer is left alone" {
   }
 }
 
-test "so is a game that another tab has finished, whether or not this one has heard of it" {
+test "trying again leaves alone a game that another tab has finished, heard of or not" {
   tab = won_game()
   choose_turn(tab, 9)
   tab.click("Try again from here")

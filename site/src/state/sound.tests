@@ -31,7 +31,7 @@ test "no notes pile up while the browser doesn't allow sound"
   expect pitches() == []
 }
 
-test "nothing sounds until it's turned on"
+test "nothing sounds until sound is turned on"
     with test_tabs, Speaker = FakeSpeaker { is_unlocked: true } {
   tab = first_game()
   click_fields(tab, teeth)
