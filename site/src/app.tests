@@ -1,7 +1,7 @@
-import test_tabs { css, wait }
+import test_tabs { BrowserTab, becomes_true, css, wait }
 import ./helpers {
-  advice, click_fields, field, fields_with, first_game, in_game, is_on_screen, purses, seventh_turn,
-  teeth, wait_for_turn, word,
+  advice, choose_turn, click_fields, field, fields_with, first_game, in_game, is_on_screen, play,
+  purses, seventh_turn, teeth, wait_for_turn, won_record, word,
 }
 import ./rules/record { Record }
 import ./rules/valley { Plot }
@@ -34,6 +34,30 @@ test "the player claims a word, is paid, and the rival answers" {
   // The shadow is too far west for Pip to reach, and it's over three of the player's fields.
   wait_for_turn(tab, 3)
   expect purses(tab) == ["5", "0"] and tab.count(css(".soil.rival")) > 4
+}
+
+fn forecast_heading(tab: BrowserTab) -> Text { tab.texts(css("#forecast-title small")).join("") }
+
+test "the advice and the forecast's heading follow a first word, from spelling to looking back" {
+  tab = first_game()
+  expect advice(tab) == "Spell a word that touches your blue land. Aim for the gold dots."
+  expect forecast_heading(tab) == "tax as the land stands"
+  click_fields(tab, teeth)
+  expect forecast_heading(tab) == "tax with your word"
+  tab.click("Claim")
+  wait_for_turn(tab, 2)
+  expect advice(tab) == "Pip is looking over the fields…"
+  choose_turn(tab, 1)
+  expect forecast_heading(tab) == "tax as the land stood"
+}
+
+test "a word that adds no coins says so, and can still be claimed" {
+  tab = first_game()
+  click_fields(tab, [35, 43, 50])
+  expect advice(tab) == "PEA is a word, but it adds no coins to your forecast."
+  tab.click("Claim")
+  wait_for_turn(tab, 2)
+  expect tab.texts(css(".ledger b")) == ["PEA"]
 }
 
 test "just the taxed fields get new letters" {
@@ -137,6 +161,19 @@ test "with no word to claim, the hint is free and says to pass" {
   tab.click("Hint (3)")
   expect tab.is_visible("There’s no word to suggest, so you may have to pass.")
   expect word(tab) == "" and tab.is_visible("Hint (3)")
+}
+
+test "it's spring until turn 8, summer from turn 9 to turn 16, and autumn from turn 17" {
+  set_time_limit(5m)
+  tab = in_game(won_record().before_turn(0))
+  for turn, fields in won_record().moves {
+    wait_for_turn(tab, turn + 1)
+    expected = ["spring", "summer", "autumn"][turn / 8]
+    expect tab.count(css("main.{expected}")) == 1
+    if turn % 2 == 0 { play(tab, fields) }
+  }
+
+  expect becomes_true(15s, () => tab.is_visible("You win, 84 to 58!"))
 }
 
 test "the valley and the Claim button fit on the screen together" {

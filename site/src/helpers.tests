@@ -107,6 +107,12 @@ pub fn click_fields(tab: BrowserTab, plots: [Plot]) {
   for plot in plots { tab.click(field(plot)) }
 }
 
+// The player passes if there are no fields.
+pub fn play(tab: BrowserTab, fields: [Plot]) {
+  click_fields(tab, fields)
+  tab.click(if fields.is_empty() { "Pass" } else { "Claim" })
+}
+
 pub fn type_word(tab: BrowserTab, letters: Str) {
   for letter in letters.chars { tab.press("{letter}") }
 }

@@ -1,7 +1,7 @@
 import test_tabs { BrowserTab, css, wait }
 import ../helpers {
-  badges, first_game, in_game, is_on_screen, moves_of, only_passes, purses, save_record,
-  shows_in_dialog, type_word, won_harvest, won_record, word,
+  badges, first_game, in_game, is_on_screen, moves_of, muse, only_passes, purses, save_record,
+  save_text, shows_in_dialog, type_word, won_game, won_harvest, won_record, won_save, word,
 }
 import ../rules/game { Coins, Game }
 import ../rules/record { Record, ValleyNumber }
@@ -76,6 +76,28 @@ test "a win earns the badge of the rival who lost, and the next game has all its
   expect badges(tab) == ["Silas"]
   tab.click("Start")
   expect tab.is_enabled("Hint (3)")
+}
+
+test "at the harvest, the fields have no forecast or shadow, and nobody is to move" {
+  marks = [".days", ".arrow", ".due", ".shadow", ".shaded", ".coming", ".purse.moving"]
+  tab = first_game()
+  expect marks.all(mark => tab.count(css(mark)) > 0)
+  save_text(tab, won_save)
+  tab.click("See the fields")
+  expect tab.texts(css(".calendar span")) == ["Harvest"]
+  expect marks.filter(mark => tab.count(css(mark)) > 0) == []
+}
+
+test "the result names the valley, and the player's longest word unless they only passed" {
+  tab = won_game()
+  tab.click("See the result")
+  expect tab.is_visible("The harvest is in for valley 99999")
+  expect tab.is_visible("Your longest word was OILFIELD.")
+
+  // Pip's MUSE isn't the player's word.
+  save_record(tab, Record { moves: [[], muse] + only_passes(22).moves })
+  expect tab.is_visible("The harvest is in for valley 16")
+  expect not tab.has_text(css(".harvest"), "longest word")
 }
 
 test "the harvest names the biggest miss, and Look back opens its turn" {

@@ -53,3 +53,14 @@ test "an earlier word's fields are numbered in order, and those that it took hav
   tab.press("escape")
   expect tab.count(css(".step, .seized, .trail, main.past")) == 0
 }
+
+test "a chain's number is at its field's upper left, or upper right if a forecast arrow is there" {
+  tab = won_game()
+  choose_turn(tab, 3)
+  expect marked(tab, "step") == [44, 37, 36, 28] and tab.texts(css(".step")) == ["1", "2", "3", "4"]
+  for i, x in ["-21", "21", "-21", "21"] {
+    number = ":nth-child({i + 1} of .step)"
+    expect ["cx", "cy"].map(name => attribute(tab, "{number} > circle", name)) == [x, "-19"]
+    expect ["x", "y"].map(name => attribute(tab, "{number} > text", name)) == [x, "-13"]
+  }
+}

@@ -30,6 +30,15 @@ test "a letter that isn't there stops the word from being claimed, until it's ta
   expect word(tab) == ""
 }
 
+test "capitals carry on a tapped word, and Backspace takes back typed letters and then tapped ones" {
+  tab = first_game()
+  click_fields(tab, [28, 19])
+  type_word(tab, "ETH")
+  expect word(tab) == "TEETH"
+  for _ in 0..4 { tab.press("backspace") }
+  expect word(tab) == "T" and chosen_fields(tab) == [28]
+}
+
 test "the browser's shortcuts, and keys in the rival's turn, spell nothing" {
   tab = first_game()
   tab.press("ctrl+f")

@@ -2,7 +2,7 @@ import json
 import test_tabs { BrowserTab, css, open_tab, wait }
 import ../helpers {
   badges, choose_turn, chosen_fields, click_fields, field, first_game, in_game, is_on_screen,
-  only_passes, purses, save_record, save_text, saved_record, saved_text, seventh_turn, teeth,
+  only_passes, play, purses, save_record, save_text, saved_record, saved_text, seventh_turn, teeth,
   try_again_from, type_word, wait_for_turn, won_game, won_save, word,
 }
 import ../rules/rival { Rival }
@@ -179,8 +179,7 @@ test "choosing a row far down the ledger brings the valley and the buttons into 
 
 // Plays one of the player's turns, and waits out the rival's.
 fn play_round(tab: BrowserTab, fields: [Plot]) {
-  click_fields(tab, fields)
-  tab.click(if fields.is_empty() { "Pass" } else { "Claim" })
+  play(tab, fields)
   wait(8s)
 }
 

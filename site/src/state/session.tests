@@ -1,8 +1,8 @@
 import json
 import test_tabs { BrowserTab, css, open_blank_tab, open_tab, wait }
 import ../helpers {
-  badges, click_fields, first_game, only_passes, open_new_game, purses, save_record, save_text,
-  saved_text, teeth, try_again_from, wait_for_turn, won_record, won_save, word,
+  badges, click_fields, first_game, in_game, muse, only_passes, open_new_game, purses, save_record,
+  save_text, saved_text, teeth, try_again_from, wait_for_turn, won_record, won_save, word,
 }
 import ../rules/record { Record }
 
@@ -154,6 +154,13 @@ test "a saved game is played up to its first illegal move, and goes on from ther
   expect purses(tab) == ["5", "0"]
 }
 
+test "a saved game keeps the turns before its illegal move, and none after it" {
+  tab = in_game(Record { moves: [teeth, muse, [0, 60, 30], []] })
+  tab.reload()
+  expect tab.is_visible("Turn 3 of 24") and tab.is_visible("valley 16")
+  expect purses(tab) == ["5", "0"] and tab.texts(css(".ledger b")) == ["MUSE", "TEETH"]
+}
+
 test "a save may leave out any field, which is then as in the first game" {
   (text, turn, valley_number) = each((`{"valley_number":7}`, 1, 7), (`{"moves":[[],[]]}`, 3, 16))
   tab = first_game()
@@ -186,8 +193,8 @@ test "a saved game keeps a word that Granny would no longer play" {
   expect tab.is_visible("Turn 3 of 24") and tab.texts(css(".ledger b.rival")) == ["EROTIC"]
 }
 
-// Opens the page in a browser where an earlier release has left a game and a badge for Maud.
-fn after_old_release(old_game: Str) -> BrowserTab {
+// Opens the page in a browser where an earlier release has left a badge for Maud, and any game.
+fn after_old_release(old_game: Str?) -> BrowserTab {
   tab = open_blank_tab()
   tab.store(:local, "shadow-tax-knows-rules", "true")
   tab.store(:local, "shadow-tax", old_game)
@@ -208,6 +215,13 @@ test "an earlier release's game and badges load, and its game stays gone once it
   expect tab.is_visible("Turn 1 of 24") and tab.is_visible("valley 16")
   tab.click("New game")
   expect badges(tab) == ["Maud", "Silas"]
+}
+
+test "an earlier release's badge loads even if it left no game" {
+  tab = after_old_release(none)
+  expect tab.is_visible("Turn 1 of 24") and tab.is_visible("valley 16")
+  tab.click("New game")
+  expect badges(tab) == ["Maud"] and tab.count(css("dialog .warning")) == 0
 }
 
 test "an earlier release's game goes on, even if nothing more can be saved" {

@@ -1,5 +1,5 @@
 import test_tabs { BrowserTab }
-import ../helpers { click_fields, first_game, save_record, teeth, wait_for_turn }
+import ../helpers { click_fields, first_game, play, save_record, teeth, wait_for_turn }
 import ../rules/record { Record }
 
 data FakeSpeaker { is_unlocked: Bool }
