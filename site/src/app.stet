@@ -12,6 +12,7 @@ import ./panel/word_bar { WordBar }
 import ./scene/scene { Scene }
 import ./state/keyboard
 import ./state/looking_back
+import ./state/saved
 import ./state/session
 import ./state/sound
 import ./state/speaker { Speaker, WebAudio }
@@ -22,7 +23,7 @@ with Speaker = WebAudio {}
 claim never uses Speaker.play except [sound.ring]
 
 // No turn is dropped until the player has agreed to it.
-claim before session.try_again(_, _) { dialog.confirm returned true }
+claim before saved.try_again(_, _) { dialog.confirm returned true }
 
 const config = site.Config { base: "./" }
 

@@ -3,6 +3,7 @@ import widgets/dialog { Dialog }
 import ../rules/game { Coins }
 import ../rules/hindsight
 import ../state/looking_back
+import ../state/saved
 import ../state/session
 import ./dialogs
 import ./purse_chart { PurseChart }
@@ -11,7 +12,7 @@ fn verdict() -> Text {
   (yours, theirs) = (session.game.purses.player, session.game.purses.rival)
   match session.game.outcome() {
     some(:won(:player)) => "You win, {yours} to {theirs}!"
-    some(:won(:rival)) => "{session.rival.title} wins, {theirs} to {yours}."
+    some(:won(:rival)) => "{saved.rival.title} wins, {theirs} to {yours}."
     some(:tied) => "It’s a tie, at {yours} each."
     none => ""
   }
@@ -21,7 +22,7 @@ fn first_verdict(purses: Coins) -> Text {
   (yours, theirs) = (purses.player, purses.rival)
   if yours > theirs { return "You won the first try, {yours} to {theirs}." }
   if theirs > yours {
-    return "{session.rival.title} won the first try, {theirs} to {yours}."
+    return "{saved.rival.title} won the first try, {theirs} to {yours}."
   }
 
   "The first try was a tie, at {yours} each."
@@ -34,13 +35,13 @@ pub view Harvest() {
   <Dialog class="harvest-dialog" aria-labelledby="verdict" on.close={dialogs.close()}>
     <div class="harvest">
       <hgroup>
-        <p>"The harvest is in for valley {session.record.valley_number}"</p>
+        <p>"The harvest is in for valley {saved.record.valley_number}"</p>
         <h2 id="verdict">{verdict()}</h2>
       </hgroup>
-      if session.record.first_try is some(purses) {
+      if saved.record.first_try is some(purses) {
         <p><span class="second-try">"Second try"</span>" "<span>{first_verdict(purses)}</span></p>
       }
-      <PurseChart turns={session.game.turns} rival_name={session.rival.title}/>
+      <PurseChart turns={session.game.turns} rival_name={saved.rival.title}/>
       if not longest.is_empty() { <p>"Your longest word was {longest.upper_ascii()}."</p> }
       <BiggestMiss/>
       <div class="choices">
@@ -52,7 +53,7 @@ pub view Harvest() {
 }
 
 view BiggestMiss() {
-  live biggest = hindsight.biggest_miss(session.record)
+  live biggest = hindsight.biggest_miss(saved.record)
 
   fn look_back() {
     looking_back.open(@biggest?.turn else 0)

@@ -5,16 +5,18 @@ import ../rules/game { Game }
 import ../rules/opening { good_valley_from, opens_well }
 import ../rules/record { ValleyNumber, valley_count }
 import ../rules/rival { Rival }
+import ../state/badges
+import ../state/saved
 import ../state/session
 import ./dialogs
 import ./portrait { Portrait }
 
 pub view NewGame() {
-  var chosen = session.rival
+  var chosen = saved.rival
   var valley_number: ValleyNumber? = none
 
   fn start() {
-    if session.start(@chosen, @valley_number else valley_by_chance()) {
+    if saved.start_over(@chosen, @valley_number else valley_by_chance()) {
       dialogs.close()
     } else {
       toasts.show("The game has changed in another tab. Press Start again to replace it.")
@@ -44,7 +46,7 @@ pub view NewGame() {
             <Portrait rival={rival}/>
             <span>
               <b>{rival.title}</b>
-              if session.has_beaten(rival) { <span class="badge success">"Beaten"</span> }
+              if badges.has_beaten(rival) { <span class="badge success">"Beaten"</span> }
               <small>{reputation(rival)}</small>
             </span>
           </label>
@@ -55,7 +57,7 @@ pub view NewGame() {
         <input inputmode="numeric" placeholder="Any" value={edit @valley_number}/>
         <small>"A friend who enters the same number gets the same fields and route."</small>
       </label>
-      if warning(session.latest) is some(text) { <p class="warning">{text}</p> }
+      if warning() is some(text) { <p class="warning">{text}</p> }
       <footer>
         <button type="button" on.click={dialogs.close()}>"Cancel"</button>
         <button class="primary">"Start"</button>
@@ -64,9 +66,10 @@ pub view NewGame() {
   </Dialog>
 }
 
-fn warning(saved: Game) -> Text? {
-  if saved.turns.is_empty() { return none }
-  if not saved.is_over() { return "Starting will end the game that you’re playing." }
+// This reads the saved game, which has a move before that move's coins have fallen.
+fn warning() -> Text? {
+  if saved.game.turns.is_empty() { return none }
+  if not saved.game.is_over() { return "Starting will end the game that you’re playing." }
   "Starting will replace the finished game, and you won't be able to look back at it."
 }
 

@@ -4,6 +4,7 @@ import ../rules/valley { Plot, plots }
 import ../scene/layout
 import ../state/draft
 import ../state/looking_back
+import ../state/saved
 import ../state/session
 
 const next_turn = 1
@@ -50,7 +51,7 @@ view Day(ahead: Int, kingdom: Plot, land: Land) {
   <button
     class="day plain"
     class.outlined={ahead == @outlined}
-    aria-label="{when}: {yours} for you, {theirs} for {session.rival.title}"
+    aria-label="{when}: {yours} for you, {theirs} for {saved.rival.title}"
     on.click={@outlined = ahead}
     on.focus={@outlined = ahead}
     on.blur={@outlined = next_turn}

@@ -4,6 +4,7 @@ import extra/data_table { column }
 import ../rules/game { Turn }
 import ../rules/land { Family }
 import ../state/looking_back
+import ../state/saved
 import ../state/session
 
 // On these screens, ledger.css pins the ledger to the foot of the panel while looking back. On any
@@ -25,7 +26,7 @@ pub view Ledger() {
     column("number", "Turn", sortable: false),
     column("word", "Word", sortable: false),
     column("yours", "You", sortable: false, numeric: true),
-    column("theirs", session.rival.title, sortable: false, numeric: true),
+    column("theirs", saved.rival.title, sortable: false, numeric: true),
   ]
 
   // A whole game fits on the table's first page.
@@ -55,8 +56,8 @@ pub view Ledger() {
   <section class="ledger" class.pinned={looking_back.is_open} aria-labelledby="ledger-title">
     <h2 id="ledger-title">
       "Ledger "
-      if session.record.first_try is not none { <span class="second-try">"Second try"</span> }
-      <small>"valley {session.record.valley_number}"</small>
+      if saved.record.first_try is not none { <span class="second-try">"Second try"</span> }
+      <small>"valley {saved.record.valley_number}"</small>
     </h2>
     if @entries.is_empty() {
       <p class="muted">"Each turn’s word and tax will be written here."</p>

@@ -3,6 +3,7 @@ import icons { Icon }
 import ../rules/hindsight { Choice, PastTurn }
 import ../rules/valley { Plot }
 import ../state/looking_back
+import ../state/saved
 import ../state/session
 
 pub view PastBar(past: PastTurn) {
@@ -58,7 +59,7 @@ view Afterward(past: PastTurn, fields: [Plot]) {
 }
 
 fn story(past: PastTurn) -> Text {
-  who = if past.outlook.mover == :player { "You" } else { session.rival.title }
+  who = if past.outlook.mover == :player { "You" } else { saved.rival.title }
   (word, worth) = (past.played.word.upper_ascii(), past.played.worth)
   deed = if word.is_empty() {
     "passed"
@@ -66,7 +67,7 @@ fn story(past: PastTurn) -> Text {
     "claimed {word}, which added {coins(worth.gained)} and took {count(worth.taken)}"
   }
 
-  "{who} {deed}. The tax was {past.tax.player} for you and {past.tax.rival} for {session.rival.title}."
+  "{who} {deed}. The tax was {past.tax.player} for you and {past.tax.rival} for {saved.rival.title}."
 }
 
 fn describe_hint(hint: Choice, miss: Int) -> Text {

@@ -2,6 +2,7 @@
 import ../rules/land { Family }
 import ../rules/route { turn_count }
 import ../state/looking_back
+import ../state/saved
 import ../state/session
 
 pub view Purses() {
@@ -15,7 +16,7 @@ pub view Purses() {
       </span>
       <progress aria-label="Turns until the harvest" max={turn_count} value={done}></progress>
     </div>
-    <Purse family={:rival} name={session.rival.title}/>
+    <Purse family={:rival} name={saved.rival.title}/>
   </section>
 }
 

@@ -2,6 +2,7 @@
 import ../rules/game { Turn }
 import ../rules/outlook { Refusal, Worth }
 import ../state/draft
+import ../state/saved
 import ../state/session
 
 pub view WordBar() {
@@ -34,7 +35,7 @@ pub view WordBar() {
         data-tip="Spell out a good word"
         on.click={draft.take_hint()}
       >
-        "Hint ({session.record.hints_left()})"
+        "Hint ({saved.record.hints_left()})"
       </button>
       <button
         disabled={not session.is_players_turn}
@@ -58,7 +59,7 @@ fn shown_word() -> Text {
 
 fn advice(word: Str) -> Text {
   if session.playback is some(playback) { return report(playback.turn) }
-  if session.is_rivals_turn { return "{session.rival.title} is looking over the fields…" }
+  if session.is_rivals_turn { return "{saved.rival.title} is looking over the fields…" }
   if session.is_players_turn and draft.letters.is_empty() { return prompt() }
   if not draft.is_on_the_land { return "No chain of touching fields spells {word}." }
   if draft.refusal is some(refusal) { return explain(refusal, word) }
@@ -72,19 +73,19 @@ fn prompt() -> Text {
 }
 
 fn summarize(turn: Turn) -> Text {
-  who = if turn.family == :player { "You" } else { session.rival.title }
+  who = if turn.family == :player { "You" } else { saved.rival.title }
   if turn.fields.is_empty() { "{who} passed." } else { "{who} claimed {turn.word.upper_ascii()}." }
 }
 
 fn report(turn: Turn) -> Text {
-  "{summarize(turn)} The kingdom pays you {turn.tax.player} and {session.rival.title} {turn.tax.rival}."
+  "{summarize(turn)} The kingdom pays you {turn.tax.player} and {saved.rival.title} {turn.tax.rival}."
 }
 
 fn explain(refusal: Refusal, word: Str) -> Text {
   match refusal {
     :harvest_is_in => "The harvest is in."
     :not_a_chain => "Each field has to touch the one before it."
-    :guarded => "{session.rival.title}’s fields can’t be taken while they’re in the shadow."
+    :guarded => "{saved.rival.title}’s fields can’t be taken while they’re in the shadow."
     :too_short => "Keep going. A word needs at least three letters."
     :unknown_word => "{word} isn’t in the word list."
     :already_played => "{word} has already been played in this game."
@@ -101,6 +102,6 @@ fn appraise(worth: Worth, word: Str) -> Text {
   if worth.taken == 0 {
     "{gain}."
   } else {
-    "{gain}, and takes {worth.taken} from {session.rival.title}’s."
+    "{gain}, and takes {worth.taken} from {saved.rival.title}’s."
   }
 }

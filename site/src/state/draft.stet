@@ -4,6 +4,7 @@ import ../rules/rival
 import ../rules/tracing
 import ../rules/valley { Plot }
 import ../rules/words
+import ./saved
 import ./session
 
 // A word is the fields that were picked by hand, and then any letters that were typed. The fields
@@ -55,7 +56,7 @@ pub fn take_hint() {
     return toasts.show("There’s no word to suggest, so you may have to pass.")
   }
 
-  if not session.spend_hint() { return }
+  if not saved.spend_hint(session.game.turns.size) { return }
   pick(hint)
   Window.focus("claim")
 }

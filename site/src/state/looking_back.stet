@@ -2,6 +2,7 @@
 import widgets/dialog
 import widgets/toasts
 import ../rules/hindsight
+import ./saved
 import ./session
 
 var turn: Size? = none
@@ -11,7 +12,7 @@ pub live is_open = @turn is not none
 
 // A turn is saved before its coins fall, and can't be looked at until they have.
 live turns_played = session.game.turns.size
-live record = session.record.before_turn(@turns_played)
+live record = saved.record.before_turn(@turns_played)
 
 pub live past = if @turn is some(turn) { hindsight.look_back(@record, turn) } else { none }
 pub live has_earlier = @turn is some(turn) and turn > 0
@@ -61,7 +62,7 @@ pub action ask_to_try_again(from: Size) {
   skip if running
 
   // Another tab may change the game while the question is up, so this is read before it's asked.
-  seen = session.record
+  seen = saved.record
   is_confirmed = await dialog.confirm(
     "Try again from turn {from + 1}?",
     detail: "The turns from there on will be dropped. It will be a second try, which earns no badge.",
@@ -69,7 +70,7 @@ pub action ask_to_try_again(from: Size) {
   )
 
   if not is_confirmed { return }
-  if not session.try_again(from, seen) {
+  if not saved.try_again(from, seen) {
     toasts.show("The game has changed in another tab, so it’s been left as it is.")
   }
 
