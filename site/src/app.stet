@@ -12,8 +12,8 @@ import ./panel/word_bar { WordBar }
 import ./scene/scene { Scene }
 import ./state/keyboard
 import ./state/looking_back
+import ./state/present
 import ./state/saved
-import ./state/session
 import ./state/sound
 import ./state/speaker { Speaker, WebAudio }
 
@@ -35,7 +35,7 @@ table season(turns_played: Int) -> Literal {
 
 view Page() {
   <main
-    class="light {season(session.game.turns.size)}"
+    class="light {season(present.settled_game.turns.size)}"
     class.past={looking_back.is_open}
     on.keydown={keyboard.press(event)}
   >
@@ -45,7 +45,7 @@ view Page() {
       <div class="desk">
         if looking_back.past is some(past) {
           <PastBar past={past}/>
-        } else if session.game.is_over() {
+        } else if present.settled_game.is_over() {
           <button id="result" class="primary result" on.click={dialogs.open(:harvest)}>
             "See the result"
           </button>

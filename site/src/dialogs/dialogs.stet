@@ -1,7 +1,7 @@
 // Which dialog is open, if any.
 import storage
 import ../state/looking_back
-import ../state/session
+import ../state/present
 import ./harvest { Harvest }
 import ./help { Help }
 import ./new_game { NewGame }
@@ -22,7 +22,7 @@ task welcome {
   if not @knows_rules.value { open(:help) }
 }
 
-live is_harvest = session.game.is_over()
+live is_harvest = present.settled_game.is_over()
 
 task announce_harvest {
   restart on @is_harvest

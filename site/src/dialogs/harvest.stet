@@ -3,14 +3,14 @@ import widgets/dialog { Dialog }
 import ../rules/game { Coins }
 import ../rules/hindsight
 import ../state/looking_back
+import ../state/present
 import ../state/saved
-import ../state/session
 import ./dialogs
 import ./purse_chart { PurseChart }
 
 fn verdict() -> Text {
-  (yours, theirs) = (session.game.purses.player, session.game.purses.rival)
-  match session.game.outcome() {
+  (yours, theirs) = (present.settled_game.purses.player, present.settled_game.purses.rival)
+  match present.settled_game.outcome() {
     some(:won(:player)) => "You win, {yours} to {theirs}!"
     some(:won(:rival)) => "{saved.rival.title} wins, {theirs} to {yours}."
     some(:tied) => "It’s a tie, at {yours} each."
@@ -29,7 +29,8 @@ fn first_verdict(purses: Coins) -> Text {
 }
 
 pub view Harvest() {
-  own_words = session.game.turns.filter(turn => turn.family == :player).map(turn => turn.word)
+  own_words =
+    present.settled_game.turns.filter(turn => turn.family == :player).map(turn => turn.word)
   longest = own_words.max_by(word => word.size) else ""
 
   <Dialog class="harvest-dialog" aria-labelledby="verdict" on.close={dialogs.close()}>
@@ -41,7 +42,7 @@ pub view Harvest() {
       if saved.record.first_try is some(purses) {
         <p><span class="second-try">"Second try"</span>" "<span>{first_verdict(purses)}</span></p>
       }
-      <PurseChart turns={session.game.turns} rival_name={saved.rival.title}/>
+      <PurseChart turns={present.settled_game.turns} rival_name={saved.rival.title}/>
       if not longest.is_empty() { <p>"Your longest word was {longest.upper_ascii()}."</p> }
       <BiggestMiss/>
       <div class="choices">

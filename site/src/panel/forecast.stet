@@ -4,8 +4,8 @@ import ../rules/valley { Plot, plots }
 import ../scene/layout
 import ../state/draft
 import ../state/looking_back
+import ../state/present
 import ../state/saved
-import ../state/session
 
 const next_turn = 1
 const whole_valley = layout.area(plots)

@@ -4,8 +4,8 @@ import extra/data_table { column }
 import ../rules/game { Turn }
 import ../rules/land { Family }
 import ../state/looking_back
+import ../state/present
 import ../state/saved
-import ../state/session
 
 // On these screens, ledger.css pins the ledger to the foot of the panel while looking back. On any
 // other, going to a row would scroll the valley or the buttons away.
@@ -20,8 +20,9 @@ fn entry(number: Int, turn: Turn) -> Entry {
 }
 
 pub view Ledger() {
-  live entries =
-    List.filled_by(session.game.turns.size, i => entry(i + 1, session.game.turns[i])).reversed()
+  live entries = List
+    .filled_by(present.settled_game.turns.size, i => entry(i + 1, present.settled_game.turns[i]))
+    .reversed()
   live columns = [
     column("number", "Turn", sortable: false),
     column("word", "Word", sortable: false),

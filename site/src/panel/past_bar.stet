@@ -3,8 +3,8 @@ import icons { Icon }
 import ../rules/hindsight { Choice, PastTurn }
 import ../rules/valley { Plot }
 import ../state/looking_back
+import ../state/present
 import ../state/saved
-import ../state/session
 
 pub view PastBar(past: PastTurn) {
   <section class="past-bar" aria-labelledby="look-back-title">
@@ -30,7 +30,7 @@ pub view PastBar(past: PastTurn) {
         if looking_back.shows_hint { <Afterward past={past} fields={hint.fields}/> }
       }
     </div>
-    if session.game.can_try_again(past.turn) {
+    if present.settled_game.can_try_again(past.turn) {
       <div class="buttons">
         if past.hint is not none {
           <button aria-pressed={looking_back.shows_hint} on.click={looking_back.toggle_hint()}>

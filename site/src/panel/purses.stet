@@ -2,8 +2,8 @@
 import ../rules/land { Family }
 import ../rules/route { turn_count }
 import ../state/looking_back
+import ../state/present
 import ../state/saved
-import ../state/session
 
 pub view Purses() {
   done = looking_back.turns_done

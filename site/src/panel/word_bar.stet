@@ -2,16 +2,16 @@
 import ../rules/game { Turn }
 import ../rules/outlook { Refusal, Worth }
 import ../state/draft
+import ../state/present
 import ../state/saved
-import ../state/session
 
 pub view WordBar() {
   word = shown_word().upper_ascii()
 
-  <section class="word-bar {session.outlook.mover.name}" aria-label="This turn">
+  <section class="word-bar {present.outlook.mover.name}" aria-label="This turn">
     <div class="word" aria-hidden="true">
       for i, letter in word.bytes key i {
-        <span class="tile" class.stray={session.is_players_turn and i >= draft.fields.size}>
+        <span class="tile" class.stray={present.is_players_turn and i >= draft.fields.size}>
           "{Char(letter)}"
         </span>
       }
@@ -31,16 +31,16 @@ pub view WordBar() {
       </button>
       <button disabled={draft.letters.is_empty()} on.click={draft.clear()}>"Clear"</button>
       <button
-        disabled={not session.allows_hint}
+        disabled={not draft.can_take_hint}
         data-tip="Spell out a good word"
         on.click={draft.take_hint()}
       >
         "Hint ({saved.record.hints_left()})"
       </button>
       <button
-        disabled={not session.is_players_turn}
+        disabled={not draft.can_play}
         data-tip="Claim nothing, but still collect your tax"
-        on.click={session.play([])}
+        on.click={draft.pass()}
       >
         "Pass"
       </button>
@@ -49,25 +49,25 @@ pub view WordBar() {
 }
 
 fn shown_word() -> Text {
-  if session.playback is some(playback) { return playback.turn.word }
-  if session.is_players_turn {
+  if present.playback is some(playback) { return playback.turn.word }
+  if present.is_players_turn {
     draft.letters
   } else {
-    session.outlook.land.spell(session.rival_fields)
+    present.outlook.land.spell(present.rival_fields)
   }
 }
 
 fn advice(word: Str) -> Text {
-  if session.playback is some(playback) { return report(playback.turn) }
-  if session.is_rivals_turn { return "{saved.rival.title} is looking over the fields…" }
-  if session.is_players_turn and draft.letters.is_empty() { return prompt() }
+  if present.playback is some(playback) { return report(playback.turn) }
+  if present.is_rivals_turn { return "{saved.rival.title} is looking over the fields…" }
+  if present.is_players_turn and draft.letters.is_empty() { return prompt() }
   if not draft.is_on_the_land { return "No chain of touching fields spells {word}." }
   if draft.refusal is some(refusal) { return explain(refusal, word) }
-  appraise(session.outlook.worth(draft.fields), word)
+  appraise(present.outlook.worth(draft.fields), word)
 }
 
 fn prompt() -> Text {
-  last = session.game.turns.last()
+  last = present.settled_game.turns.last()
     else return "Spell a word that touches your blue land. Aim for the gold dots."
   "{summarize(last)} Your turn."
 }

@@ -4,7 +4,7 @@ import ../rules/land { is_field }
 import ../rules/valley { plots }
 import ../state/draft
 import ../state/looking_back
-import ../state/session
+import ../state/present
 import ./backdrop { Backdrop }
 import ./course { ComingShadow, Course, FurtherCourse }
 import ./dragging
@@ -19,8 +19,8 @@ import ./trail { Trail }
 pub view Scene() {
   outlook = looking_back.outlook
   chosen = looking_back.choice?.fields
-    else if session.is_players_turn { draft.fields } else { session.rival_fields }
-  is_paying = not looking_back.is_open and (session.playback?.is_paying else false)
+    else if present.is_players_turn { draft.fields } else { present.rival_fields }
+  is_paying = not looking_back.is_open and (present.playback?.is_paying else false)
 
   <svg
     id="valley"

@@ -1,32 +1,37 @@
-// The word that the player is spelling.
+// The word that the player is spelling, and what else they can do on their turn.
 import widgets/toasts
 import ../rules/rival
 import ../rules/tracing
 import ../rules/valley { Plot }
 import ../rules/words
+import ./looking_back
+import ./present
 import ./saved
-import ./session
 
 // A word is the fields that were picked by hand, and then any letters that were typed. The fields
 // for those are chosen afresh at each key, since a later letter can settle which were meant.
 var picked: List<Plot> = []
 var typed = ""
 
-pub live fields = tracing.after_typing(session.outlook, @picked, @typed)
-pub live letters = session.outlook.land.spell(@picked) + @typed
+// The player's turn waits while they look back.
+pub live can_play = present.is_players_turn and not looking_back.is_open
+pub live can_take_hint = @can_play and saved.record.allows_hint(present.settled_game.turns.size)
+
+pub live fields = tracing.after_typing(present.outlook, @picked, @typed)
+pub live letters = present.outlook.land.spell(@picked) + @typed
 pub live is_on_the_land = @fields.size == @letters.size
 
-pub live refusal = session.outlook.refusal(@fields)
-pub live can_claim = session.is_players_turn and @is_on_the_land and @refusal is none
+pub live refusal = present.outlook.refusal(@fields)
+pub live can_claim = @can_play and @is_on_the_land and @refusal is none
 
 pub live land_if_claimed = {
-  var land = session.outlook.land
+  var land = present.outlook.land
   if @can_claim { land.grant(@fields, :player) }
   land
 }
 
 fn pick(take chain: List<Plot>) {
-  if not session.is_players_turn or chain.size > words.longest { return }
+  if not @can_play or chain.size > words.longest { return }
   @picked = chain
   @typed = ""
 }
@@ -41,22 +46,22 @@ pub fn drag_from(field: Plot) {
 pub fn drag_to(field: Plot) { pick(tracing.after_drag(@fields, field)) }
 
 pub fn type_letter(letter: Str) {
-  if session.is_players_turn and @letters.size < words.longest { @typed += letter }
+  if @can_play and @letters.size < words.longest { @typed += letter }
 }
 
 pub fn take_back_letter() {
-  if not session.is_players_turn { return }
+  if not @can_play { return }
   if @typed.is_empty() { _ = @picked.pop() } else { @typed.truncate(@typed.size - 1) }
 }
 
 pub fn take_hint() {
-  if not session.allows_hint { return }
-  hint = rival.hint(session.outlook)
+  if not @can_take_hint { return }
+  hint = rival.hint(present.outlook)
   if hint.is_empty() {
     return toasts.show("There’s no word to suggest, so you may have to pass.")
   }
 
-  if not saved.spend_hint(session.game.turns.size) { return }
+  if not saved.spend_hint(present.settled_game.turns.size) { return }
   pick(hint)
   Window.focus("claim")
 }
@@ -67,5 +72,9 @@ pub fn clear() {
 }
 
 pub fn claim_fields() {
-  if @can_claim { session.play(@fields) }
+  if @can_claim { present.play(@fields) }
+}
+
+pub fn pass() {
+  if @can_play { present.play([]) }
 }

@@ -5,7 +5,6 @@ import ../rules/land { is_field }
 import ../rules/valley { Direction, Plot }
 import ./draft
 import ./looking_back
-import ./session
 
 pub type Shortcut = take_back | clear | help
 
@@ -36,7 +35,7 @@ fn escape(event: KeyEvent) {
 }
 
 fn type_if_letter(event: KeyEvent) {
-  if not session.is_players_turn { return }
+  if not draft.can_play { return }
   letter = event.key.lower_ascii()
   if event.ctrl or event.meta or event.alt or letter.bytes is not ['a'..='z'] { return }
   event.prevent_default()

@@ -2,8 +2,8 @@
 import widgets/dialog
 import widgets/toasts
 import ../rules/hindsight
+import ./present
 import ./saved
-import ./session
 
 var turn: Size? = none
 pub var shows_hint = false
@@ -11,7 +11,7 @@ pub var shows_hint = false
 pub live is_open = @turn is not none
 
 // A turn is saved before its coins fall, and can't be looked at until they have.
-live turns_played = session.game.turns.size
+live turns_played = present.settled_game.turns.size
 live record = saved.record.before_turn(@turns_played)
 
 pub live past = if @turn is some(turn) { hindsight.look_back(@record, turn) } else { none }
@@ -19,8 +19,8 @@ pub live has_earlier = @turn is some(turn) and turn > 0
 pub live has_later = @turn is some(turn) and turn + 1 < @turns_played
 
 // What the page draws, whether that's the past or the present.
-pub live outlook = @past?.outlook else session.outlook
-pub live purses = @past?.purses else session.game.purses
+pub live outlook = @past?.outlook else present.outlook
+pub live purses = @past?.purses else present.settled_game.purses
 pub live turns_done = @past?.turn else @turns_played
 
 // The word whose chain is drawn on the past.
@@ -55,7 +55,7 @@ pub fn close() { go_to(none) }
 
 pub fn back_to_game() {
   close()
-  Window.focus(if session.game.is_over() { "result" } else { "claim" })
+  Window.focus(if present.settled_game.is_over() { "result" } else { "claim" })
 }
 
 pub action ask_to_try_again(from: Size) {

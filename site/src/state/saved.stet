@@ -6,7 +6,7 @@ import ../rules/record { Record, ValleyNumber }
 import ../rules/rival { Rival }
 import ../rules/valley { Plot }
 import ./looking_back
-import ./session
+import ./present
 
 // Earlier releases saved to :local. What they left stands in until there's a save in :unsent. It
 // isn't copied as the page opens, since a kill may have made a newer save seem to be missing.
@@ -64,6 +64,6 @@ pub fn try_again(turn: Size, seen: Record) -> Bool {
 
 // The game may now be another one altogether, so the page drops what it was doing with the last.
 fn start_afresh() {
-  session.interrupt()
+  present.interrupt()
   looking_back.close()
 }

@@ -1,7 +1,7 @@
 // A note for each letter, and a chime for each coin.
 import storage
 import ./draft
-import ./session
+import ./present
 import ./speaker { Speaker }
 
 // In hertz. It's a pentatonic scale, with a note for each letter of the longest word.
@@ -10,9 +10,9 @@ const scale = [261.6, 293.7, 329.6, 392.0, 440.0, 523.3, 587.3, 659.3]
 live wanted = storage.slot("shadow-tax-sound", false)
 pub live is_on = @wanted.value
 
-live letters_spelled = draft.letters.size + session.rival_fields.size
+live letters_spelled = draft.letters.size + present.rival_fields.size
 
-live coins_falling = if session.playback is some(playback) and playback.is_paying {
+live coins_falling = if present.playback is some(playback) and playback.is_paying {
   playback.turn.tax.player
 } else {
   0

@@ -1,8 +1,8 @@
-// The game that's being played, and the pacing of its turns.
+// The game as far as the page has played it out, and the pacing of its turns. It goes on while the
+// player looks back.
 import ../rules/game { Game, Turn }
 import ../rules/valley { Plot }
 import ./draft
-import ./looking_back
 import ./saved
 
 // A turn is saved at once, but it's shown in stages. The fields change hands, the coins fall, and
@@ -14,21 +14,23 @@ pub var playback: Playback? = none
 // As much of the rival's word as it has spelled out so far.
 pub var rival_fields: List<Plot> = []
 
-// The game as it's shown, which is a turn behind the saved one during a playback.
-pub live game = @playback?.before else saved.game
+// The game up to the last turn whose coins have fallen. During a playback, `saved.game` is a turn
+// ahead of it.
+pub live settled_game = @playback?.before else saved.game
 
+// A word's fields change hands here as soon as it's claimed.
 pub live outlook = {
-  var shown = @game.outlook()
-  if @playback is some(playback) { shown.land.grant(playback.turn.fields, playback.turn.family) }
-  shown
+  var staged = @settled_game.outlook()
+  if @playback is some(playback) {
+    staged.land.grant(playback.turn.fields, playback.turn.family)
+  }
+
+  staged
 }
 
-live awaits_move = @playback is none and not @game.is_over()
-pub live is_rivals_turn = @awaits_move and @game.mover() == :rival
-
-// The player's turn waits while they look back, but the rival's doesn't.
-pub live is_players_turn = @awaits_move and @game.mover() == :player and not looking_back.is_open
-pub live allows_hint = @is_players_turn and saved.record.allows_hint(@game.turns.size)
+live awaits_move = @playback is none and not @settled_game.is_over()
+pub live is_rivals_turn = @awaits_move and @settled_game.mover() == :rival
+pub live is_players_turn = @awaits_move and @settled_game.mover() == :player
 
 // The player passes if there are no fields.
 pub fn play(fields: [Plot]) {
