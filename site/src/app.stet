@@ -14,6 +14,7 @@ import ./state/keyboard
 import ./state/looking_back
 import ./state/present
 import ./state/saved
+import ./state/shown
 import ./state/sound
 import ./state/speaker { Speaker, WebAudio }
 
@@ -27,7 +28,7 @@ claim before saved.try_again(_, _) { dialog.confirm returned true }
 
 const config = site.Config { base: "./" }
 
-table season(turns_played: Int) -> Literal {
+table season(turn: Int) -> Literal {
   0..=7  => "spring"
   8..=15 => "summer"
   else   => "autumn"
@@ -35,7 +36,7 @@ table season(turns_played: Int) -> Literal {
 
 view Page() {
   <main
-    class="light {season(present.settled_game.turns.size)}"
+    class="light {season(present.turn)}"
     class.past={looking_back.is_open}
     on.keydown={keyboard.press(event)}
   >
@@ -52,7 +53,7 @@ view Page() {
         } else {
           <WordBar/>
         }
-        if not looking_back.outlook.forecast.is_empty() { <Forecast/> }
+        if not shown.outlook.forecast.is_empty() { <Forecast/> }
         <Ledger/>
       </div>
     </div>

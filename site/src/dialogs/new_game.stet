@@ -6,7 +6,6 @@ import ../rules/opening { good_valley_from, opens_well }
 import ../rules/record { ValleyNumber, valley_count }
 import ../rules/rival { Rival }
 import ../state/badges
-import ../state/present
 import ../state/saved
 import ./dialogs
 import ./portrait { Portrait }

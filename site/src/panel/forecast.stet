@@ -4,8 +4,8 @@ import ../rules/valley { Plot, plots }
 import ../scene/layout
 import ../state/draft
 import ../state/looking_back
-import ../state/present
 import ../state/saved
+import ../state/shown
 
 const next_turn = 1
 const whole_valley = layout.area(plots)
@@ -15,14 +15,12 @@ pub var outlined = next_turn
 
 // The maps go as the harvest nears, and one that's gone never hears the pointer or the focus leave.
 task forget_removed_day {
-  run while @outlined >= looking_back.outlook.forecast.size
+  run while @outlined >= shown.outlook.forecast.size
 
   @outlined = next_turn
 }
 
 pub view Forecast() {
-  land = looking_back.past?.outlook.land else draft.land_if_claimed
-
   <section aria-labelledby="forecast-title">
     <h2 id="forecast-title">
       "Forecast "
@@ -37,8 +35,8 @@ pub view Forecast() {
       </small>
     </h2>
     <div class="days">
-      for ahead, kingdom in looking_back.outlook.forecast key ahead {
-        <Day ahead={ahead} kingdom={kingdom} land={land}/>
+      for ahead, kingdom in shown.outlook.forecast key ahead {
+        <Day ahead={ahead} kingdom={kingdom} land={shown.forecast_land}/>
       }
     </div>
   </section>

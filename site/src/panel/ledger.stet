@@ -6,6 +6,7 @@ import ../rules/land { Family }
 import ../state/looking_back
 import ../state/present
 import ../state/saved
+import ../state/shown
 
 // On these screens, ledger.css pins the ledger to the foot of the panel while looking back. On any
 // other, going to a row would scroll the valley or the buttons away.
@@ -20,9 +21,8 @@ fn entry(number: Int, turn: Turn) -> Entry {
 }
 
 pub view Ledger() {
-  live entries = List
-    .filled_by(present.settled_game.turns.size, i => entry(i + 1, present.settled_game.turns[i]))
-    .reversed()
+  live entries =
+    List.filled_by(present.turn, i => entry(i + 1, present.settled_game.turns[i])).reversed()
   live columns = [
     column("number", "Turn", sortable: false),
     column("word", "Word", sortable: false),
@@ -37,12 +37,10 @@ pub view Ledger() {
     run while looking_back.is_open
 
     // The hint's sentence can shrink the ledger, and the rival's move pushes its rows down.
-    restart on looking_back.turns_done, looking_back.shows_hint, @entries.size
+    restart on shown.turn, looking_back.shows_hint, @entries.size
 
     loop {
-      if Window.matches_media(laptop) {
-        Window.scroll_into_view("turn-{looking_back.turns_done + 1}")
-      }
+      if Window.matches_media(laptop) { Window.scroll_into_view("turn-{shown.turn + 1}") }
 
       await Window.wait_for(["resize"])
     }

@@ -1,28 +1,25 @@
 // The two purses, and how far off the harvest is.
 import ../rules/land { Family }
 import ../rules/route { turn_count }
-import ../state/looking_back
-import ../state/present
 import ../state/saved
+import ../state/shown
 
 pub view Purses() {
-  done = looking_back.turns_done
-
   <section class="purses" aria-label="Purses">
     <Purse family={:player} name="You"/>
     <div class="calendar">
       <span>
-        if done == turn_count { "Harvest" } else { "Turn {done + 1} of {turn_count}" }
+        if shown.turn == turn_count { "Harvest" } else { "Turn {shown.turn + 1} of {turn_count}" }
       </span>
-      <progress aria-label="Turns until the harvest" max={turn_count} value={done}></progress>
+      <progress aria-label="Turns until the harvest" max={turn_count} value={shown.turn}></progress>
     </div>
     <Purse family={:rival} name={saved.rival.title}/>
   </section>
 }
 
 view Purse(family: Family, name: Str) {
-  coins = looking_back.purses.of(family)
-  is_moving = looking_back.outlook.mover == family and looking_back.turns_done < turn_count
+  coins = shown.purses.of(family)
+  is_moving = shown.outlook.mover == family and shown.turn < turn_count
 
   <div class="purse {family.name}" class.moving={is_moving}>
     <span class="name">{name}</span>

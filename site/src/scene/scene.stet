@@ -4,7 +4,7 @@ import ../rules/land { is_field }
 import ../rules/valley { plots }
 import ../state/draft
 import ../state/looking_back
-import ../state/present
+import ../state/shown
 import ./backdrop { Backdrop }
 import ./course { ComingShadow, Course, FurtherCourse }
 import ./dragging
@@ -17,10 +17,7 @@ import ./tax { FallingCoins }
 import ./trail { Trail }
 
 pub view Scene() {
-  outlook = looking_back.outlook
-  chosen = looking_back.choice?.fields
-    else if present.is_players_turn { draft.fields } else { present.rival_fields }
-  is_paying = not looking_back.is_open and (present.playback?.is_paying else false)
+  outlook = shown.outlook
 
   <svg
     id="valley"
@@ -43,20 +40,20 @@ pub view Scene() {
         <ComingShadow kingdom={kingdom}/>
       }
       <Trail
-        fields={chosen}
+        fields={shown.chain}
         family={outlook.mover}
         is_word={draft.can_claim or looking_back.shows_hint}
       />
       if looking_back.past is some(past) {
-        <FurtherCourse forecast={outlook.forecast} further={past.further} chain={chosen}/>
-        <Steps fields={chosen} forecast={outlook.forecast}/>
+        <FurtherCourse forecast={outlook.forecast} further={past.further} chain={shown.chain}/>
+        <Steps fields={shown.chain} forecast={outlook.forecast}/>
       }
       <Course forecast={outlook.forecast}/>
     </g>
     for field in plots.filter(is_field) {
-      <Field field={field} outlook={outlook} is_chosen={chosen.has(field)}/>
+      <Field field={field} outlook={outlook} is_chosen={shown.chain.has(field)}/>
     }
-    if is_paying and outlook.forecast.first() is some(over) {
+    if shown.is_paying and outlook.forecast.first() is some(over) {
       <FallingCoins land={outlook.land} over={over}/>
     }
   </svg>

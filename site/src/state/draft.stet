@@ -15,7 +15,7 @@ var typed = ""
 
 // The player's turn waits while they look back.
 pub live can_play = present.is_players_turn and not looking_back.is_open
-pub live can_take_hint = @can_play and saved.record.allows_hint(present.settled_game.turns.size)
+pub live can_take_hint = @can_play and saved.record.allows_hint(present.turn)
 
 pub live fields = tracing.after_typing(present.outlook, @picked, @typed)
 pub live letters = present.outlook.land.spell(@picked) + @typed
@@ -61,7 +61,7 @@ pub fn take_hint() {
     return toasts.show("There’s no word to suggest, so you may have to pass.")
   }
 
-  if not saved.spend_hint(present.settled_game.turns.size) { return }
+  if not saved.spend_hint(present.turn) { return }
   pick(hint)
   Window.focus("claim")
 }

@@ -5,23 +5,18 @@ import ../rules/hindsight
 import ./present
 import ./saved
 
+// The first turn is 0.
 var turn: Size? = none
 pub var shows_hint = false
 
 pub live is_open = @turn is not none
 
 // A turn is saved before its coins fall, and can't be looked at until they have.
-live turns_played = present.settled_game.turns.size
-live record = saved.record.before_turn(@turns_played)
+live settled_record = saved.record.before_turn(present.turn)
 
-pub live past = if @turn is some(turn) { hindsight.look_back(@record, turn) } else { none }
+pub live past = if @turn is some(turn) { hindsight.look_back(@settled_record, turn) } else { none }
 pub live has_earlier = @turn is some(turn) and turn > 0
-pub live has_later = @turn is some(turn) and turn + 1 < @turns_played
-
-// What the page draws, whether that's the past or the present.
-pub live outlook = @past?.outlook else present.outlook
-pub live purses = @past?.purses else present.settled_game.purses
-pub live turns_done = @past?.turn else @turns_played
+pub live has_later = @turn is some(turn) and turn + 1 < present.turn
 
 // The word whose chain is drawn on the past.
 pub live choice = if @shows_hint { @past?.hint } else { @past?.played }
@@ -42,11 +37,11 @@ pub fn open(wanted: Size) {
 }
 
 pub fn go_earlier() {
-  if @has_earlier { go_to(@turns_done - 1) }
+  if @has_earlier and @turn is some(turn) { go_to(turn - 1) }
 }
 
 pub fn go_later() {
-  if @has_later { go_to(@turns_done + 1) }
+  if @has_later and @turn is some(turn) { go_to(turn + 1) }
 }
 
 pub fn toggle_hint() { @shows_hint = not @shows_hint }

@@ -18,6 +18,9 @@ pub var rival_fields: List<Plot> = []
 // ahead of it.
 pub live settled_game = @playback?.before else saved.game
 
+// The turn that's under way. The first is 0, and this is 24 at the harvest.
+pub live turn = @settled_game.turns.size
+
 // A word's fields change hands here as soon as it's claimed.
 pub live outlook = {
   var staged = @settled_game.outlook()
