@@ -1,8 +1,8 @@
 // The end of a game.
 import widgets/dialog { Dialog }
+import ../panel/ledger
 import ../rules/game { Coins }
 import ../rules/hindsight
-import ../state/looking_back
 import ../state/present
 import ../state/saved
 import ./dialogs
@@ -57,7 +57,7 @@ view BiggestMiss() {
   live biggest = hindsight.biggest_miss(saved.record)
 
   fn look_back() {
-    looking_back.open(@biggest?.turn else 0)
+    ledger.look_back_at(@biggest?.turn else 0)
     dialogs.close()
   }
 

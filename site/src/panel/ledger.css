@@ -21,7 +21,7 @@ b { color: var(--family); font-family: var(--font-heading); letter-spacing: 0.05
 /* A row that's scrolled to shows whole, and below the table's header. */
 .ledger :global(#ledger-rows) { scroll-padding-block: 2.4rem 0.4rem }
 
-/* A past turn's story can leave little room. This is the same query as `laptop` in ledger.stet. */
+/* A past turn's story can leave little room. This query is `wide_window` in ledger.stet. */
 @media (orientation: landscape) and (width > 38rem) and (height >= 36rem) {
   .pinned {
     position: sticky;

@@ -8,10 +8,23 @@ import ../state/present
 import ../state/saved
 import ../state/shown
 
-// On these screens, ledger.css pins the ledger to the foot of the panel while looking back. On any
+// In such a window, ledger.css pins the ledger to the foot of the panel while looking back. In any
 // other, going to a row would scroll the valley or the buttons away.
-const laptop = "(orientation: landscape) and (width > 38rem) and (height >= 36rem)"
+const wide_window = "(orientation: landscape) and (width > 38rem) and (height >= 36rem)"
 
+fn row_id(turn: Int) -> HtmlName { "turn-{turn + 1}" }
+
+// Looks back at a turn, with its row in sight. The first turn is 0.
+pub fn look_back_at(turn: Size) {
+  looking_back.open(turn)
+
+  // The ledger may shrink to make room, and on a small screen its rows are far below the valley.
+  Window.scroll_into_view(row_id(turn))
+  Window.scroll("panel", 0, 0)
+  Window.scroll("html", 0, 0)
+}
+
+// `number` is the turn as the player counts it, from 1.
 data Entry { number: Int, family: Family, word: Text, yours: Int, theirs: Int }
 Entry is Fields
 
@@ -40,7 +53,7 @@ pub view Ledger() {
     restart on shown.turn, looking_back.shows_hint, @entries.size
 
     loop {
-      if Window.matches_media(laptop) { Window.scroll_into_view("turn-{shown.turn + 1}") }
+      if Window.matches_media(wide_window) { Window.scroll_into_view(row_id(shown.turn)) }
 
       await Window.wait_for(["resize"])
     }
@@ -64,12 +77,14 @@ pub view Ledger() {
       <data_table.Table id="ledger-rows" table={@table} label="Ledger" cards={false}>
         view cell(row, field) {
           if field == "word" {
+            turn = row.number - 1
+
             <button
-              id="turn-{row.number}"
+              id={row_id(turn)}
               class="row-link plain"
               aria-label="Turn {row.number}: {row.word}"
-              aria-current={looking_back.past?.turn == row.number - 1}
-              on.click={looking_back.open(row.number - 1)}
+              aria-current={looking_back.past?.turn == turn}
+              on.click={look_back_at(turn)}
             >
               <b class={row.family.name}>{row.word}</b>
             </button>

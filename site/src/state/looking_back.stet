@@ -29,11 +29,6 @@ fn go_to(wanted: Size?) {
 pub fn open(wanted: Size) {
   go_to(wanted)
   Window.focus("look-back-title")
-
-  // The ledger may shrink to make room, and on a small screen its rows are far below the valley.
-  Window.scroll_into_view("turn-{wanted + 1}")
-  Window.scroll("panel", 0, 0)
-  Window.scroll("html", 0, 0)
 }
 
 pub fn go_earlier() {
