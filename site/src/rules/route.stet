@@ -80,3 +80,13 @@ fn casts_whole_shadow(kingdom: Plot) -> Bool {
 
   valley.neighbors(kingdom).count(is_field) == 6
 }
+
+// Whether a route crosses the edge between two plots, in either direction.
+pub fn crosses(route: [Plot], a: Plot, b: Plot) -> Bool {
+  for ahead in 1..route.size {
+    crossed = (route[ahead - 1], route[ahead])
+    if crossed == (a, b) or crossed == (b, a) { return true }
+  }
+
+  false
+}

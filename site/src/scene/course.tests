@@ -97,7 +97,7 @@ test "further arrows go over the chain and under the letters, and keep clear of 
   expect tab.count(css(".trail ~ .further")) == 5
   expect tab.count(css(".scenery:has(.further) ~ .field")) == 59
   expect clearance(tab, ".further", ".letter") > 30.0
-    and 18.0 < clearance(tab, ".further", ".step circle") < 30.0
+    and 18.0 < clearance(tab, ".further", ".chain-number circle") < 30.0
 }
 
 // Valley 38's route crosses an edge twice in the same direction, and valley 41's comes back over
@@ -110,10 +110,22 @@ test "a further arrow stands beside the forecast's on an edge that they share" {
   expect 12.0 < clearance(tab, ".further", ".arrow") < 20.0
 }
 
+test "a crowded further arrow goes down the picture if it's level, and up if it slants" {
+  from = valley.middle
+  for to in valley.neighbors(from) {
+    across = nudge_across(from, to, [from, to], [])
+    drop = F64(across) * layout.bearing(from, to).to_radians().cos()
+    expect across.abs() == 16 and (drop > 0.0) == (to is 29 | 31)
+    expect nudge_across(from, to, [], []) == 0
+  }
+}
+
 // A number is 12 from its middle to its rim, and an arrow is 11 from its middle to its tip.
 fn expect_four_plain_arrows(tab: BrowserTab) {
   expect tab.count(css(".trail ~ .arrow")) == 4
-  if tab.count(css(".step")) > 0 { expect clearance(tab, ".arrow", ".step circle") > 23.0 }
+  if tab.count(css(".chain-number")) > 0 {
+    expect clearance(tab, ".arrow", ".chain-number circle") > 23.0
+  }
 }
 
 test "TEETH hides none of the arrows, as it's spelled or when it's looked back at" {
@@ -126,7 +138,7 @@ test "TEETH hides none of the arrows, as it's spelled or when it's looked back a
   tab.click("Claim")
   wait(2s)
   choose_turn(tab, 1)
-  expect tab.texts(css(".step")) == ["1", "2", "3", "4", "5"]
+  expect tab.texts(css(".chain-number")) == ["1", "2", "3", "4", "5"]
   expect_four_plain_arrows(tab)
 }
 
@@ -149,9 +161,9 @@ test "on every turn, no scenery is over an arrow, and the marks keep out of each
   tab = in_game(Record { valley_number, moves: moves_of(game) })
   for turn in 1..=19 {
     choose_turn(tab, turn)
-    expect clearance(tab, ".arrow", ".step circle") > 23.0
+    expect clearance(tab, ".arrow", ".chain-number circle") > 23.0
     expect clearance(tab, ".arrow", ".letter") > 27.0 and clearance(tab, ".arrow", ".due") > 11.0
-    expect clearance(tab, ".further", ".step circle") > 18.0
+    expect clearance(tab, ".further", ".chain-number circle") > 18.0
     expect clearance(tab, ".further", ".arrow") > 15.0
     expect tab.count(css(".arrow ~ :not(.arrow)")) == 0
   }
@@ -163,8 +175,8 @@ test "no chain's number stands by an edge that the forecast crosses" (valley_num
     forecast = game.outlook().forecast
     for at in 1..forecast.size {
       (from, to) = (forecast[at - 1], forecast[at])
-      expect valley.step(from, number_side(from, forecast)) != to
-      expect valley.step(to, number_side(to, forecast)) != from
+      expect valley.step(from, past_word.number_side(from, forecast)) != to
+      expect valley.step(to, past_word.number_side(to, forecast)) != from
     }
 
     game.play([])

@@ -12,7 +12,7 @@ import ./field { Field }
 import ./ground { Ground }
 import ./kingdom { Kingdom, Shadow }
 import ./layout
-import ./past_word { Seized, Steps }
+import ./past_word { ChainNumbers, Seized }
 import ./tax { FallingCoins }
 import ./trail { Trail }
 
@@ -46,7 +46,7 @@ pub view Scene() {
       />
       if looking_back.past is some(past) {
         <FurtherCourse forecast={outlook.forecast} further={past.further} chain={shown.chain}/>
-        <Steps fields={shown.chain} forecast={outlook.forecast}/>
+        <ChainNumbers chain={shown.chain} forecast={outlook.forecast}/>
       }
       <Course forecast={outlook.forecast}/>
     </g>

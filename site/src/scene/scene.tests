@@ -42,24 +42,26 @@ test "an earlier word's fields are numbered in order, and those that it took hav
   tab = won_game()
   choose_turn(tab, 20)
   expect attribute(tab, ".trail.rival path", "d") == "M284 620L246 560L322 560L398 560"
-  expect marked(tab, "step") == [45, 37, 38, 39] and tab.texts(css(".step")) == ["1", "2", "3", "4"]
+  expect marked(tab, "chain-number") == [45, 37, 38, 39]
+    and tab.texts(css(".chain-number")) == ["1", "2", "3", "4"]
   expect marked(tab, "seized") == [45, 37, 38, 39] and tab.count(css("main.past")) == 1
 
   // DENIES took nothing, and FIN took two of BENEFIT's fields.
   choose_turn(tab, 1)
-  expect marked(tab, "step") == [5, 11, 19, 20, 12, 6] and marked(tab, "seized") == []
+  expect marked(tab, "chain-number") == [5, 11, 19, 20, 12, 6] and marked(tab, "seized") == []
   choose_turn(tab, 6)
-  expect marked(tab, "step") == [52, 53, 47] and marked(tab, "seized") == [52, 53]
+  expect marked(tab, "chain-number") == [52, 53, 47] and marked(tab, "seized") == [52, 53]
   tab.press("escape")
-  expect tab.count(css(".step, .seized, .trail, main.past")) == 0
+  expect tab.count(css(".chain-number, .seized, .trail, main.past")) == 0
 }
 
 test "a chain's number is at its field's upper left, or upper right if a forecast arrow is there" {
   tab = won_game()
   choose_turn(tab, 3)
-  expect marked(tab, "step") == [44, 37, 36, 28] and tab.texts(css(".step")) == ["1", "2", "3", "4"]
+  expect marked(tab, "chain-number") == [44, 37, 36, 28]
+    and tab.texts(css(".chain-number")) == ["1", "2", "3", "4"]
   for i, x in ["-21", "21", "-21", "21"] {
-    number = ":nth-child({i + 1} of .step)"
+    number = ":nth-child({i + 1} of .chain-number)"
     expect ["cx", "cy"].map(name => attribute(tab, "{number} > circle", name)) == [x, "-19"]
     expect ["x", "y"].map(name => attribute(tab, "{number} > text", name)) == [x, "-13"]
   }
