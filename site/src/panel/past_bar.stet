@@ -60,18 +60,18 @@ view Afterward(past: PastTurn, fields: [Plot]) {
 
 fn story(past: PastTurn) -> Text {
   who = if past.outlook.mover == :player { "You" } else { saved.rival.title }
-  (word, worth) = (past.played.word.upper_ascii(), past.played.worth)
+  (word, effect) = (past.played.word.upper_ascii(), past.played.effect)
   deed = if word.is_empty() {
     "passed"
   } else {
-    "claimed {word}, which added {coins(worth.gained)} and took {count(worth.taken)}"
+    "claimed {word}, which added {coins(effect.gained)} and took {count(effect.taken)}"
   }
 
   "{who} {deed}. The tax was {past.tax.player} for you and {past.tax.rival} for {saved.rival.title}."
 }
 
 fn describe_hint(hint: Choice, miss: Int) -> Text {
-  effect = "adds {coins(hint.worth.gained)} and takes {count(hint.worth.taken)}"
+  effect = "adds {coins(hint.effect.gained)} and takes {count(hint.effect.taken)}"
   advice = "The hint was {hint.word.upper_ascii()}, which {effect}."
   if miss > 0 { "{advice} You missed by {miss}." } else { advice }
 }

@@ -1,6 +1,6 @@
 // The word that's being spelled, what's to be said about it, and the buttons that play it.
 import ../rules/game { Turn }
-import ../rules/outlook { Refusal, Worth }
+import ../rules/outlook { Effect, Refusal }
 import ../state/draft
 import ../state/present
 import ../state/saved
@@ -63,7 +63,7 @@ fn advice(word: Str) -> Text {
   if present.is_players_turn and draft.letters.is_empty() { return prompt() }
   if not draft.is_on_the_land { return "No chain of touching fields spells {word}." }
   if draft.refusal is some(refusal) { return explain(refusal, word) }
-  appraise(present.outlook.worth(draft.fields), word)
+  appraise(present.outlook.effect(draft.fields), word)
 }
 
 fn prompt() -> Text {
@@ -93,15 +93,15 @@ fn explain(refusal: Refusal, word: Str) -> Text {
   }
 }
 
-fn appraise(worth: Worth, word: Str) -> Text {
-  if worth.gained == 0 {
+fn appraise(effect: Effect, word: Str) -> Text {
+  if effect.gained == 0 {
     return "{word} is a word, but it adds no coins to your forecast."
   }
 
-  gain = "{word} adds {worth.gained.with_noun("coin", "coins")} to your forecast"
-  if worth.taken == 0 {
+  gain = "{word} adds {effect.gained.with_noun("coin", "coins")} to your forecast"
+  if effect.taken == 0 {
     "{gain}."
   } else {
-    "{gain}, and takes {worth.taken} from {saved.rival.title}’s."
+    "{gain}, and takes {effect.taken} from {saved.rival.title}’s."
   }
 }

@@ -81,11 +81,11 @@ test "the larger purse wins" {
   expect game.outcome() == Outcome.won(:rival)
 }
 
-test "a word is worth the forecast coins on the fields that its family doesn't hold yet" {
+test "a word gains the forecast coins on the fields that its family doesn't hold yet" {
   var game = sharest()
   expect [28, 29, 30, 31, 32, 33].map(field => game.outlook().coins_due(field))
     == [0, 1, 2, 3, 2, 1]
   game.land.grant([29], :player)
   game.land.grant([31], :rival)
-  expect game.outlook().worth([28, 29, 30, 31]) == outlook.Worth { gained: 5, taken: 3 }
+  expect game.outlook().effect([28, 29, 30, 31]) == outlook.Effect { gained: 5, taken: 3 }
 }

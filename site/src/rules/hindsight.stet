@@ -1,6 +1,6 @@
 // What's shown of a turn that has been played, and what the player missed.
 import ./game { Coins }
-import ./outlook { Outlook, Worth, forecast_turns }
+import ./outlook { Effect, Outlook, forecast_turns }
 import ./record { Record }
 import ./rival
 import ./route { turn_count }
@@ -11,18 +11,16 @@ const further_turns = 5
 
 // A word, as it looked before it was claimed. `seized` has those of its fields that were the other
 // family's. A pass has no fields.
-pub data Choice { fields: List<Plot>, word: Text, worth: Worth, seized: List<Plot> }
+pub data Choice { fields: List<Plot>, word: Text, effect: Effect, seized: List<Plot> }
 
 fn choice(outlook: Outlook, fields: [Plot]) -> Choice {
   Choice {
     fields,
     word: outlook.land.spell(fields),
-    worth: outlook.worth(fields),
+    effect: outlook.effect(fields),
     seized: fields.filter(field => outlook.land.owners[field] == outlook.mover.other()),
   }
 }
-
-fn Choice.swing(self) -> Int { @worth.gained + @worth.taken }
 
 // The outlook and the purses are as they stood when the word was chosen. The first turn is 0. Only
 // the player's turns have a hint, and only after the harvest.
@@ -137,15 +135,14 @@ pub fn PastTurn.due_further(self, fields: [Plot]) -> Int {
 
 // How much more the hint's word would have swung. It's 0 if the player did as well or better.
 pub fn PastTurn.miss(self) -> Int {
-  claim if @hint is some(hint) {
-    result
-      == max(0, hint.worth.gained + hint.worth.taken - @played.worth.gained - @played.worth.taken)
+  claim if @hint?.effect is some(hinted) {
+    result == max(0, hinted.gained + hinted.taken - @played.effect.gained - @played.effect.taken)
   } else {
     result == 0
   }
 
   hint = @hint else return 0
-  max(0, hint.swing() - @played.swing())
+  max(0, hint.effect.swing() - @played.effect.swing())
 }
 
 // This is the earliest of those that tie, and none if the player missed nothing.

@@ -14,7 +14,7 @@ test "a past turn has the letters and owners from before its word, and an unplay
   expect record.replay().land.spell([13, 14]) == "um" and first.outlook.land.spell([13, 14]) == "th"
   expect first.outlook.land.owners[13] is none and first.outlook.land.owners[14] is none
   expect first.outlook.forecast == [14, 13, 20, 28, 37] and first.purses == Coins {}
-  expect first.played.worth == Worth { gained: 13, taken: 0 } and first.tax == Coins { player: 2 }
+  expect first.played.effect == Effect { gained: 13, taken: 0 } and first.tax == Coins { player: 2 }
   expect past(record, 1).played.word == "muse" and past(record, 1).purses == Coins { player: 2 }
   expect look_back(record, 2) is none
 }
@@ -23,7 +23,7 @@ test "a word's seized fields are those that the other family held" {
   toss = past(won_record(), 19)
   fields: List<Plot> = [45, 37, 38, 39]
   expect toss.played
-    == Choice { fields, word: "toss", worth: Worth { gained: 9, taken: 9 }, seized: fields }
+    == Choice { fields, word: "toss", effect: Effect { gained: 9, taken: 9 }, seized: fields }
   expect toss.purses == Coins { player: 63, rival: 44 }
     and toss.tax == Coins { player: 4, rival: 3 }
   expect past(won_record(), 23).outlook.forecast.size == 1
@@ -48,7 +48,7 @@ fn slow_choice(outlook: Outlook, fields: [Plot]) -> Choice {
   taken =
     forecast_tax(before, mover.other(), forecast) - forecast_tax(after, mover.other(), forecast)
   seized = fields.filter(field => before.held_by(mover.other()).has(field))
-  Choice { fields, word: before.spell(fields), worth: Worth { gained, taken }, seized }
+  Choice { fields, word: before.spell(fields), effect: Effect { gained, taken }, seized }
 }
 
 // Gives a whole game's record, and the game as each of its turns began.
@@ -128,15 +128,15 @@ test "after the harvest, the player's turns have a hint, and a miss if it would 
   fires = Choice {
     fields: [40, 32, 41, 49, 55],
     word: "fires",
-    worth: Worth { gained: 11, taken: 8 },
+    effect: Effect { gained: 11, taken: 8 },
     seized: [32, 41, 49, 55],
   }
 
   (first, third, ninth) = (past(won_record(), 0), past(won_record(), 2), past(won_record(), 8))
   expect ninth.hint == fires and ninth.miss() == 19 and biggest_miss(won_record()) == ninth
   expect first.hint?.word == "regained" and first.miss() == 1
-  expect third.hint?.word == "argue" and third.hint?.swing() == 8
-  expect third.played.swing() == 10 and third.miss() == 0
+  expect third.hint?.word == "argue" and third.hint?.effect.swing() == 8
+  expect third.played.effect.swing() == 10 and third.miss() == 0
   expect past(won_record(), 19).hint is none
 }
 
@@ -154,8 +154,8 @@ fn slow_misses(record: Record, history: [Game]) -> List<(Int, Int)> {
   var misses = List<(Int, Int)>()
   for turn in 0..24 by 2 {
     outlook = history[turn].outlook()
-    best = slow_choice(outlook, rival.hint(outlook)).worth
-    own = slow_choice(outlook, record.moves[turn]).worth
+    best = slow_choice(outlook, rival.hint(outlook)).effect
+    own = slow_choice(outlook, record.moves[turn]).effect
     miss = best.gained + best.taken - own.gained - own.taken
     if miss > 0 { misses.push((turn, miss)) }
   }

@@ -53,10 +53,14 @@ pub fn Outlook.coins_due(self, field: Plot) -> Int {
 
 // The forecast coins that the mover would gain by a word, and how many of those the other family
 // would lose.
-pub data Worth { gained: Int, taken: Int }
+pub data Effect { gained: Int, taken: Int }
 
-pub fn Outlook.worth(self, fields: [Plot]) -> Worth {
-  Worth {
+// A swing counts every forecast coin alike. Rivals and hints go by a word's worth (rival.stet),
+// which counts near coins for more, so a hint may swing less than another word.
+pub fn Effect.swing(self) -> Int { @gained + @taken }
+
+pub fn Outlook.effect(self, fields: [Plot]) -> Effect {
+  Effect {
     gained: fields.sum(field => if @land.owners[field] == @mover { 0 } else { @coins_due(field) }),
     taken: fields.sum(field => if @land.owners[field] == @mover.other() {
       @coins_due(field)

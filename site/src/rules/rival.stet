@@ -56,24 +56,24 @@ spec fn Rival.can_play(self, outlook: Outlook, fields: [Plot]) -> Bool {
 
 // What a word is worth over the first turns of the forecast.
 spec fn worth_over(turns: Size, outlook: Outlook, fields: [Plot]) -> Int {
-  weighted_swing(outlook.land, outlook.mover, fields, outlook.forecast.first_items(turns))
+  worth_along(outlook.land, outlook.mover, fields, outlook.forecast.first_items(turns))
 }
 
-spec fn weighted_swing(land: Land, mover: Family, fields: [Plot], route: [Plot]) -> Int {
+spec fn worth_along(land: Land, mover: Family, fields: [Plot], route: [Plot]) -> Int {
   range_list(0, route.size)
-    .sum(ahead => (weights.get(ahead) else 0) * swing(land, mover, fields, route[ahead]))
+    .sum(ahead => (weights.get(ahead) else 0) * lead_gained(land, mover, fields, route[ahead]))
 }
 
-// The coins that a word would win for the mover on one turn, plus those that it would cost the
-// other family.
-spec fn swing(land: Land, mover: Family, fields: [Plot], kingdom: Plot) -> Int {
+// How much a word would add to the mover's lead on one turn. That's the coins that it would win,
+// plus those that it would cost the other family.
+spec fn lead_gained(land: Land, mover: Family, fields: [Plot], kingdom: Plot) -> Int {
   fields.count(field => valley.is_shaded(field, kingdom) and land.owners[field] != mover)
     + fields.count(
       field => valley.is_shaded(field, kingdom) and land.owners[field] == mover.other()
     )
 }
 
-// The fields of the word that this rival values most. It has none if the rival has to pass.
+// The fields of the word that's worth most to this rival. It has none if the rival has to pass.
 pub fn Rival.choose(self, outlook: Outlook) -> List<Plot> {
   claim result.is_empty() or outlook.refusal(result) is none
   claim result.is_empty() or not words.is_offensive(outlook.land.spell(result))
@@ -128,7 +128,7 @@ fn best_word(outlook: Outlook, choices: [List<Plot>]) -> List<Plot> {
     worth_over(5, outlook, other) <= worth_over(5, outlook, result)
   }
 
-  choices.max_by(fields => (value(outlook, fields), -gap(outlook, fields), fields.size)) else []
+  choices.max_by(fields => (worth(outlook, fields), -gap(outlook, fields), fields.size)) else []
 }
 
 // How near a word gets to where the forecast ends.
@@ -137,9 +137,9 @@ fn gap(outlook: Outlook, fields: [Plot]) -> Int {
   fields.map(field => valley.distance(field, kingdom)).min() else 0
 }
 
-// How far a word would move the gap between the purses. A coin that's taken from the other family
-// moves it twice.
-fn value(outlook: Outlook, fields: [Plot]) -> Int {
+// What a word would add to the mover's lead, with each turn's coins weighted. A coin that's taken
+// from the other family adds to the lead twice.
+fn worth(outlook: Outlook, fields: [Plot]) -> Int {
   claim result == worth_over(5, outlook, fields)
 
   var total = 0
@@ -147,10 +147,10 @@ fn value(outlook: Outlook, fields: [Plot]) -> Int {
     invariant total == worth_over(min(ahead, 5), outlook, fields)
 
     spec earlier = total
+    spec weight = weights.get(ahead) else 0
     for at, field in fields {
       invariant total
-        == earlier
-          + (weights.get(ahead) else 0) * swing(outlook.land, outlook.mover, fields[..at], kingdom)
+        == earlier + weight * lead_gained(outlook.land, outlook.mover, fields[..at], kingdom)
 
       if not valley.is_shaded(field, kingdom) { continue }
       owner = outlook.land.owners[field]

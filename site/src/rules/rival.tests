@@ -94,7 +94,7 @@ fn lead(land: Land, family: Family, kingdom: Plot) -> Int {
   land.tax_due(family, kingdom) - land.tax_due(family.other(), kingdom)
 }
 
-test "a word's value is how far it would really move the forecast taxes" {
+test "a word's worth is how far it would really move the forecast taxes, weighted by turn" {
   set_time_limit(120s)
   var game = Game(16)
   for _ in 0..each(6, 13, 22) { game.play(Rival.silas.choose(game.outlook())) }
@@ -107,7 +107,7 @@ test "a word's value is how far it would really move the forecast taxes" {
       expected += weights[ahead] * gain
     }
 
-    expect value(outlook, fields) == expected
+    expect worth(outlook, fields) == expected
   }
 }
 

@@ -35,7 +35,7 @@ fn ending_at(chain: [Plot], field: Plot) -> List<Plot> {
 }
 
 // Carries a chain on through as many of these letters as it can. If there are several ways, this
-// takes one that can be claimed, and then the one that's worth most.
+// takes one that can be claimed, and then the one with the largest swing.
 pub fn after_typing(outlook: Outlook, chain: [Plot], letters: Str) -> List<Plot> {
   var ways: List<List<Plot>> = [chain]
   for letter in letters.chars {
@@ -49,7 +49,6 @@ pub fn after_typing(outlook: Outlook, chain: [Plot], letters: Str) -> List<Plot>
 }
 
 fn merit(outlook: Outlook, chain: [Plot]) -> (Bool, Bool, Int) {
-  worth = outlook.worth(chain)
   connects = outlook.land.connects(chain, outlook.mover)
-  (outlook.refusal(chain) is none, connects, worth.gained + worth.taken)
+  (outlook.refusal(chain) is none, connects, outlook.effect(chain).swing())
 }

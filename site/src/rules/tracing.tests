@@ -9,7 +9,7 @@ test "a tap adds a field, takes one back, goes back to one or starts again" {
 }
 
 // helpers.tests has a map of this valley.
-test "typing takes the richest way to spell a word, unless its start was picked by hand" {
+test "typing takes the chain with the largest swing, unless its start was picked by hand" {
   outlook = Game(16).outlook()
   expect after_typing(outlook, [], "wed") == [12, 19, 27]
   expect after_typing(outlook, [], "ten") == [13, 7, 8]
