@@ -1,48 +1,53 @@
 // The end of a game.
 import widgets/dialog { Dialog }
 import ../panel/ledger
-import ../rules/game { Coins }
+import ../rules/game { Coins, Game }
 import ../rules/hindsight
 import ../state/present
 import ../state/saved
+import ../wording { name_of }
 import ./dialogs
 import ./purse_chart { PurseChart }
 
-fn verdict() -> Text {
-  (yours, theirs) = (present.settled_game.purses.player, present.settled_game.purses.rival)
-  match present.settled_game.outcome() {
-    some(:won(:player)) => "You win, {yours} to {theirs}!"
-    some(:won(:rival)) => "{saved.rival.title} wins, {theirs} to {yours}."
-    some(:tied) => "It’s a tie, at {yours} each."
-    none => ""
+fn verdict(game: Game) -> Text {
+  outcome = game.outcome() else return ""
+  match outcome {
+    :won(:player) => "You win, {score(game.purses)}!"
+    :won(:rival) => "{saved.rival.title} wins, {score(game.purses)}."
+    :tied => "It’s a tie, {score(game.purses)}."
   }
 }
 
 fn first_verdict(purses: Coins) -> Text {
-  (yours, theirs) = (purses.player, purses.rival)
-  if yours > theirs { return "You won the first try, {yours} to {theirs}." }
-  if theirs > yours {
-    return "{saved.rival.title} won the first try, {theirs} to {yours}."
+  match purses.outcome() {
+    :won(family) => "{name_of(family)} won the first try, {score(purses)}."
+    :tied => "The first try was a tie, {score(purses)}."
   }
+}
 
-  "The first try was a tie, at {yours} each."
+// The winner's purse comes first.
+fn score(purses: Coins) -> Text {
+  match purses.outcome() {
+    :won(family) => "{purses.of(family)} to {purses.of(family.other())}"
+    :tied => "at {purses.player} each"
+  }
 }
 
 pub view Harvest() {
-  own_words =
-    present.settled_game.turns.filter(turn => turn.family == :player).map(turn => turn.word)
+  game = present.settled_game
+  own_words = game.turns.filter(turn => turn.family == :player).map(turn => turn.word)
   longest = own_words.max_by(word => word.size) else ""
 
   <Dialog class="harvest-dialog" aria-labelledby="verdict" on.close={dialogs.close()}>
     <div class="harvest">
       <hgroup>
         <p>"The harvest is in for valley {saved.record.valley_number}"</p>
-        <h2 id="verdict">{verdict()}</h2>
+        <h2 id="verdict">{verdict(game)}</h2>
       </hgroup>
       if saved.record.first_try is some(purses) {
         <p><span class="second-try">"Second try"</span>" "<span>{first_verdict(purses)}</span></p>
       }
-      <PurseChart turns={present.settled_game.turns} rival_name={saved.rival.title}/>
+      <PurseChart turns={game.turns}/>
       if not longest.is_empty() { <p>"Your longest word was {longest.upper_ascii()}."</p> }
       <BiggestMiss/>
       <div class="choices">

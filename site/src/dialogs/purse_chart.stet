@@ -2,11 +2,12 @@
 import ../rules/game { Turn }
 import ../rules/land { Family }
 import ../scene/layout { Point }
+import ../wording { name_of }
 
 const turn_width = 14.0
 const chart_height = 150.0
 
-pub view PurseChart(turns: [Turn], rival_name: Str) {
+pub view PurseChart(turns: [Turn]) {
   (yours, theirs) = (total(turns, :player), total(turns, :rival))
   top = max(1, max(yours, theirs))
   leader = if yours >= theirs { Family.player } else { Family.rival }
@@ -26,7 +27,7 @@ pub view PurseChart(turns: [Turn], rival_name: Str) {
         <circle cx={end.x} cy={end.y} r="5"/>
         // The labels lean apart, so that they don't collide after a close game.
         <text class="total" x={end.x + 10.0} y={end.y + if family == leader { -3.0 } else { 12.0 }}>
-          if family == :player { "You {yours}" } else { "{rival_name} {theirs}" }
+          "{name_of(family)} {total(turns, family)}"
         </text>
       </g>
     }

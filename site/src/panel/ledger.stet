@@ -7,6 +7,7 @@ import ../state/looking_back
 import ../state/present
 import ../state/saved
 import ../state/shown
+import ../wording { name_of }
 
 // In such a window, ledger.css pins the ledger to the foot of the panel while looking back. In any
 // other, going to a row would scroll the valley or the buttons away.
@@ -39,8 +40,8 @@ pub view Ledger() {
   live columns = [
     column("number", "Turn", sortable: false),
     column("word", "Word", sortable: false),
-    column("yours", "You", sortable: false, numeric: true),
-    column("theirs", saved.rival.title, sortable: false, numeric: true),
+    column("yours", name_of(:player), sortable: false, numeric: true),
+    column("theirs", name_of(:rival), sortable: false, numeric: true),
   ]
 
   // A whole game fits on the table's first page.

@@ -5,6 +5,7 @@ import ../rules/valley { Plot }
 import ../state/looking_back
 import ../state/present
 import ../state/saved
+import ../wording { coins_or_none, forecast_coins, move_made, number_or_none }
 
 pub view PastBar(past: PastTurn) {
   <section class="past-bar" aria-labelledby="look-back-title">
@@ -50,34 +51,23 @@ view Afterward(past: PastTurn, fields: [Plot]) {
 
   turns = past.further.size.with_noun("turn", "turns")
   due = past.due_further(fields)
-  amount = if due == 0 { "none" } else { due.with_noun("coin", "coins") }
 
   <p class="afterward">
     <Icon name={icons.arrow_big_right}/>
-    "Over the {turns} after the forecast, its fields were due {amount}."
+    "Over the {turns} after the forecast, its fields were due {coins_or_none(due)}."
   </p>
 }
 
 fn story(past: PastTurn) -> Text {
-  who = if past.outlook.mover == :player { "You" } else { saved.rival.title }
-  (word, effect) = (past.played.word.upper_ascii(), past.played.effect)
-  deed = if word.is_empty() {
-    "passed"
-  } else {
-    "claimed {word}, which added {coins(effect.gained)} and took {count(effect.taken)}"
-  }
-
-  "{who} {deed}. The tax was {past.tax.player} for you and {past.tax.rival} for {saved.rival.title}."
+  move = move_made(past.outlook.mover, past.played.word)
+  tax = "The tax was {past.tax.player} for you and {past.tax.rival} for {saved.rival.title}."
+  if past.played.word.is_empty() { return "{move}. {tax}" }
+  (gained, taken) = (past.played.effect.gained, past.played.effect.taken)
+  "{move}, which added {forecast_coins(gained)} and took {number_or_none(taken)}. {tax}"
 }
 
 fn describe_hint(hint: Choice, miss: Int) -> Text {
-  effect = "adds {coins(hint.effect.gained)} and takes {count(hint.effect.taken)}"
+  effect = "adds {forecast_coins(hint.effect.gained)} and takes {number_or_none(hint.effect.taken)}"
   advice = "The hint was {hint.word.upper_ascii()}, which {effect}."
   if miss > 0 { "{advice} You missed by {miss}." } else { advice }
-}
-
-fn coins(number: Int) -> Text { number.with_noun("forecast coin", "forecast coins") }
-
-fn count(number: Int) -> Text {
-  if number == 0 { "none" } else { "{number}" }
 }

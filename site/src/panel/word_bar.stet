@@ -4,6 +4,7 @@ import ../rules/outlook { Effect, Refusal }
 import ../state/draft
 import ../state/present
 import ../state/saved
+import ../wording { coins, move_made }
 
 pub view WordBar() {
   word = shown_word().upper_ascii()
@@ -69,16 +70,12 @@ fn advice(word: Str) -> Text {
 fn prompt() -> Text {
   last = present.settled_game.turns.last()
     else return "Spell a word that touches your blue land. Aim for the gold dots."
-  "{summarize(last)} Your turn."
-}
-
-fn summarize(turn: Turn) -> Text {
-  who = if turn.family == :player { "You" } else { saved.rival.title }
-  if turn.fields.is_empty() { "{who} passed." } else { "{who} claimed {turn.word.upper_ascii()}." }
+  "{move_made(last.family, last.word)}. Your turn."
 }
 
 fn report(turn: Turn) -> Text {
-  "{summarize(turn)} The kingdom pays you {turn.tax.player} and {saved.rival.title} {turn.tax.rival}."
+  move = move_made(turn.family, turn.word)
+  "{move}. The kingdom pays you {turn.tax.player} and {saved.rival.title} {turn.tax.rival}."
 }
 
 fn explain(refusal: Refusal, word: Str) -> Text {
@@ -98,7 +95,7 @@ fn appraise(effect: Effect, word: Str) -> Text {
     return "{word} is a word, but it adds no coins to your forecast."
   }
 
-  gain = "{word} adds {effect.gained.with_noun("coin", "coins")} to your forecast"
+  gain = "{word} adds {coins(effect.gained)} to your forecast"
   if effect.taken == 0 {
     "{gain}."
   } else {

@@ -21,6 +21,12 @@ pub data Turn { family: Family, fields: List<Plot>, word: Text, tax: Coins }
 
 pub type Outcome = won(Family) | tied
 
+// How a game ends if these are the purses at its harvest.
+pub fn Coins.outcome(self) -> Outcome {
+  if @player == @rival { return :tied }
+  :won(if @player > @rival { :player } else { :rival })
+}
+
 pub type Game {
   pub readonly land: Land,
   pub readonly turns: List<Turn> = [],
@@ -186,9 +192,7 @@ pub fn Game.outcome(self) -> Outcome? {
       == (@is_over() and @purses.of(family) > @purses.of(family.other()))
   }
 
-  if not @is_over() { return none }
-  if @purses.player == @purses.rival { return :tied }
-  :won(if @purses.player > @purses.rival { :player } else { :rival })
+  if @is_over() { @purses.outcome() } else { none }
 }
 
 // Whether this is one of the player's turns, and the harvest is in. The first turn is 0.

@@ -2,6 +2,7 @@
 import ../rules/outlook { Outlook }
 import ../rules/valley { Plot }
 import ../state/keyboard
+import ../wording
 import ./dragging
 import ./layout
 
@@ -44,5 +45,5 @@ fn describe(field: Plot, outlook: Outlook) -> Text {
   }
 
   letter = outlook.land.spell([field]).upper_ascii()
-  "{letter}, {owner}, {outlook.coins_due(field).with_noun("coin", "coins")} forecast"
+  "{letter}, {owner}, {wording.coins(outlook.coins_due(field))} forecast"
 }
