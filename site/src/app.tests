@@ -1,7 +1,7 @@
 import test_tabs { BrowserTab, becomes_true, css, wait }
 import ./helpers {
   advice, choose_turn, click_fields, field, fields_with, first_game, in_game, is_on_screen, play,
-  purses, seventh_turn, teeth, wait_for_turn, won_record, word,
+  purses, seventh_turn, teeth, type_word, wait_for_turn, won_record, word,
 }
 import ./rules/record { Record }
 import ./rules/valley { Plot }
@@ -34,6 +34,19 @@ test "the player claims a word, is paid, and the rival answers" {
   // The shadow is too far west for Pip to reach, and it's over three of the player's fields.
   wait_for_turn(tab, 3)
   expect purses(tab) == ["5", "0"] and tab.count(css(".soil.rival")) > 4
+}
+
+test "the first round goes as README.md's example says" {
+  tab = first_game()
+  expect tab.is_visible("valley 16")
+  type_word(tab, "teeth")
+  expect advice(tab) == "TEETH adds 13 coins to your forecast."
+  tab.click("Claim")
+  expect advice(tab) == "You claimed TEETH. The kingdom pays you 2 and Pip 0."
+  answer = "Pip claimed MUSE. The kingdom pays you 3 and Pip 0."
+  expect becomes_true(15s, () => advice(tab) == answer)
+  wait_for_turn(tab, 3)
+  expect purses(tab) == ["5", "0"]
 }
 
 fn forecast_heading(tab: BrowserTab) -> Text { tab.texts(css("#forecast-title small")).join("") }
